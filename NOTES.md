@@ -1,0 +1,16 @@
+# Notes
+
+## Open questions about the spec
+- Does the shadow copy a step that furniture stopped? Here it does, since it "attempts exactly the actor's moves". Walking into furniture on purpose is how you move the shadow alone.
+- Does the edge of the stage stop them? Here it stops both, and uses up the move.
+- Do the two get in each other's way? Here they don't, and may share a square.
+- What becomes of the moves still waiting at the last cue? Here the curtain falls on them, and they're never made.
+
+## Rules that must always hold
+1. My shadow tries exactly my moves, in order, the stated number of beats late. A blocked move is used up, and never tried again.
+2. Furniture stops me and light stops my shadow. The edge stops us both, and nothing else stops either of us.
+3. Every script that I'm given can be won.
+4. I win exactly when every cue was met on its beat, and I can't play on past a missed cue.
+5. Rewinding puts everything back just as it was on that beat.
+6. The moves shown as waiting are the ones that my shadow will try next.
+7. A hint never leads me into a dead end, or sends me further back than I need to go.
