@@ -1,0 +1,32 @@
+fn stage_of(plan: Str) -> Stage { Stage.from_plan(plan) else panic("the plan is invalid") }
+
+// Returns the row and column that one move from the start leads to.
+fn after(plan: Str, role: Role, move: Move) -> (Int, Int) {
+  stage = stage_of(plan)
+  spot = stage.step(role, stage.start(role), move)
+  (spot.row, spot.column)
+}
+
+test "each move goes its own way on open floor" {
+  role = each(Role.all)
+  expect Move.all.map(move => after("...\n.@.\n...", role, move))
+    == [(1, 1), (0, 1), (2, 1), (1, 0), (1, 2)]
+}
+
+test "furniture stops only the actor, and light only the shadow" {
+  expect after("#@:", :actor, :left) == (0, 1)
+  expect after("#@:", :shadow, :left) == (0, 0)
+  expect after("#@:", :actor, :right) == (0, 2)
+  expect after("#@:", :shadow, :right) == (0, 1)
+}
+
+test "the edge stops both" { expect after("@", each(Role.all), each(Move.all)) == (0, 0) }
+
+test "the shadow may start apart from the actor" {
+  expect after("@.\n.&", :actor, :pause) == (0, 0)
+  expect after("@.\n.&", :shadow, :pause) == (1, 1)
+}
+
+test "a plan needs an actor, and only known symbols" {
+  expect Stage.from_plan(each("", "..&", "@?")) is none
+}
