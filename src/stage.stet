@@ -11,6 +11,16 @@ pub table Move | letter: Char | down_by: Int | right_by: Int {
   right        | 'r'          | 0            | 1
 }
 
+// Reads a run of moves, such as "rr.u".
+pub fn Move.from_letters(letters: Str) -> List<Move>? {
+  var moves = List<Move>()
+  for letter in letters.chars {
+    moves.push(try Move.all.first_where(move => move.letter == letter))
+  }
+
+  moves
+}
+
 // Rows count down from the top, and columns count from the left.
 pub data Spot { row: Int, column: Int }
 

@@ -1,0 +1,74 @@
+// How the actor's moves play out, beat by beat, for the actor and for the shadow.
+//
+// Throughout, `moves` holds one move for each beat so far, starting with beat 1.
+import ./stage { Move, Role, Spot, Stage }
+
+pub data Staging { stage: Stage, delay: Size }
+
+// Where a performer stands after these beats, as the rules put it. On each beat the actor tries a
+// new move, and the shadow tries the one from `delay` beats before, whatever became of any other.
+pub spec fn stands(staging: Staging, role: Role, moves: [Move]) -> Spot {
+  claim staging.stage.admits(role, result)
+
+  beat = moves.size
+  if beat == 0 { return staging.stage.start(role) }
+  before = stands(staging, role, moves[..beat - 1])
+  made_on = if role is :shadow { beat - staging.delay } else { beat }
+  if made_on < 1 { before } else { staging.stage.step(role, before, moves[made_on - 1]) }
+}
+
+// How many beats after the actor makes a move this performer tries it.
+pub fn Staging.lag(self, role: Role) -> Size {
+  match role {
+    :actor => 0
+    :shadow => @delay
+  }
+}
+
+// Returns the moves that a performer has tried so far, whether or not they were blocked.
+pub fn Staging.tried(self, role: Role, moves: [Move]) -> [Move] {
+  claim if role is :actor { result == moves }
+  claim if role is :shadow { result == moves[..max(moves.size - @delay, 0)] }
+
+  moves[..max(moves.size - @lag(role), 0)]
+}
+
+// Returns the moves that the shadow has yet to try, with the next one first.
+pub fn Staging.waiting(self, moves: [Move]) -> [Move] {
+  // No move is lost, repeated or out of order.
+  claim @tried(:shadow, moves) + result == moves
+  claim result.size == min(moves.size, @delay)
+
+  moves.last_items(@delay)
+}
+
+pub fn Staging.position(self, role: Role, moves: [Move]) -> Spot {
+  claim result == stands(self, role, moves)
+  claim @stage.admits(role, result)
+
+  var spot = @stage.start(role)
+  for index in 0..moves.size {
+    invariant spot == stands(self, role, moves[..index])
+
+    if index >= @lag(role) { spot = @stage.step(role, spot, moves[index - @lag(role)]) }
+  }
+
+  spot
+}
+
+// Returns whether the move that a performer tried on the latest beat was stopped.
+pub fn Staging.was_blocked(self, role: Role, moves: [Move]) -> Bool {
+  move = @tried(role, moves).last() else return false
+  not @stage.admits(role, @position(role, moves[..moves.size - 1]).toward(move))
+}
+
+// The delay changes when the shadow gets somewhere, and never where: it takes the very path that
+// it would with no delay, so it can't skip a move or try one twice.
+pub proof fn delay_keeps_the_path(late: Staging, prompt: Staging, moves: [Move]) {
+  require late.stage == prompt.stage, prompt.delay == 0
+
+  claim stands(late, :shadow, moves)
+    == stands(prompt, :shadow, moves[..max(moves.size - late.delay, 0)])
+
+  if moves.size > 0 { delay_keeps_the_path(late, prompt, moves[..moves.size - 1]) }
+}
