@@ -1,3 +1,4 @@
+import ./script { Call, Script }
 import ./stage { Move, Stage }
 import ./staging { Staging }
 
@@ -7,4 +8,13 @@ pub fn staging_of(plan: Str, delay: Size) -> Staging {
 
 pub fn moves_of(letters: Str) -> List<Move> {
   Move.from_letters(letters) else panic("a letter isn't a move")
+}
+
+// The actor walks out into the light and back, while the shadow is held up at its edge.
+pub fn corridor() -> Script {
+  Script.from_performance(staging_of("@.:\n#..", 1), moves_of("rrll"), [
+    Call { role: :actor, beat: 2 },
+    Call { role: :shadow, beat: 3 },
+    Call { role: :actor, beat: 4 },
+  ])
 }

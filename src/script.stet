@@ -1,0 +1,52 @@
+// A script says who has to stand where on which beat. The only way to make one is to watch a
+// performance and note where the performers stood.
+import ./stage { Move, Role, Spot }
+import ./staging { Staging, stands }
+
+// A performer and a beat, before the mark is known.
+pub data Call { role: Role, beat: Size }
+
+pub data Cue { role: Role, beat: Size, mark: Spot }
+
+// Whether these moves reach the cue's beat, and have its performer on the mark then.
+pub spec fn meets(staging: Staging, moves: [Move], cue: Cue) -> Bool {
+  cue.beat <= moves.size and stands(staging, cue.role, moves[..cue.beat]) == cue.mark
+}
+
+pub type Script {
+  pub readonly staging: Staging,
+  pub readonly cues: List<Cue>,
+  pub readonly performance: List<Move>,
+}
+  // Every script can be won.
+  claim every cue in @cues { cue.beat >= 1 and meets(@staging, @performance, cue) }
+
+pub fn Script.from_performance(
+  take staging: Staging,
+  take performance: List<Move>,
+  calls: [Call],
+) -> Script {
+  require calls.all(call => 1 <= call.beat <= performance.size)
+
+  claim result.cues.size == calls.size
+  claim every index, call in calls {
+    result.cues[index].role == call.role and result.cues[index].beat == call.beat
+  }
+
+  cues = calls.map(call => Cue {
+    role: call.role,
+    beat: call.beat,
+    mark: staging.position(call.role, performance[..call.beat]),
+  })
+
+  Script { staging, cues, performance }
+}
+
+// The number of beats until the curtain.
+pub fn Script.length(self) -> Size { @performance.size }
+
+pub fn Script.is_met(self, cue: Cue, moves: [Move]) -> Bool {
+  claim result == meets(@staging, moves, cue)
+
+  cue.beat <= moves.size and @staging.position(cue.role, moves[..cue.beat]) == cue.mark
+}
