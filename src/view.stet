@@ -1,0 +1,128 @@
+// Draws a rehearsal as lines of text.
+import ./rehearsal { Rehearsal }
+import ./script { Cue, Script }
+import ./stage { Role, Spot, Tile }
+
+// The stage with the cues beside it, then the beats, then the moves that are waiting.
+pub fn draw(rehearsal: Rehearsal) -> List<Text> {
+  side_by_side(stage_lines(rehearsal), cue_lines(rehearsal))
+    + timeline(rehearsal)
+    + [waiting_line(rehearsal)]
+}
+
+// Marks are lettered in the order of their cues, and cues on the same square share a letter.
+pub fn mark_letter(script: Script, spot: Spot) -> Char? {
+  index = try Set.of(script.cues.map(cue => cue.mark)).keys().find(spot)
+  Char(u8('A' + index))
+}
+
+pub fn cue_letter(script: Script, cue: Cue) -> Char {
+  mark_letter(script, cue.mark) else panic("the cue is from another script")
+}
+
+table performer(role: Role) -> Str {
+  :actor  => "you"
+  :shadow => "shadow"
+}
+
+table figure(role: Role) -> Char {
+  :actor  => '@'
+  :shadow => '&'
+}
+
+table texture(tile: Tile) -> Str {
+  :floor     => " . "
+  :furniture => "###"
+  :light     => ":::"
+}
+
+// A square has room for the actor, a mark and the shadow, so that none of them hides another.
+fn square(rehearsal: Rehearsal, spot: Spot, tile: Tile) -> Text {
+  var signs = texture(tile).char_list()
+  if mark_letter(rehearsal.script, spot) is some(letter) { signs[1] = letter }
+  if rehearsal.position(:actor) == spot { signs[0] = figure(:actor) }
+  if rehearsal.position(:shadow) == spot { signs[2] = figure(:shadow) }
+  "{signs[0]}{signs[1]}{signs[2]}"
+}
+
+fn stage_lines(rehearsal: Rehearsal) -> List<Text> {
+  var lines = List<Text>()
+  for row, tiles in rehearsal.script.staging.stage.rows {
+    squares =
+      List.filled_by(tiles.size, column => square(rehearsal, Spot { row, column }, tiles[column]))
+    lines.push("| {squares.join(" ")} |")
+  }
+
+  edge = "+{"-".repeat(lines[0].size - 2)}+"
+  lines.insert(0, edge)
+  lines.push(edge)
+  lines
+}
+
+fn cue_lines(rehearsal: Rehearsal) -> List<Text> {
+  rehearsal.script.cues.map(cue => {
+    outcome = if rehearsal.has_missed(cue) {
+      "MISSED"
+    } else if cue.beat <= rehearsal.beat() {
+      "met"
+    } else {
+      "in {cue.beat - rehearsal.beat()}"
+    }
+
+    beat = "{cue.beat}".pad_start(2)
+    who = performer(cue.role).pad_end(6)
+    "beat {beat}  {who} on {cue_letter(rehearsal.script, cue)}  {outcome}"
+  })
+}
+
+fn side_by_side(left: [Text], right: [Text]) -> List<Text> {
+  List.filled_by(max(left.size, right.size), row => {
+    start: Str = if row < left.size { left[row] } else { "" }
+    if row < right.size { "{start.pad_end(left[0].size)}  {right[row]}" } else { "{start}" }
+  })
+}
+
+// A column for each beat. The shadow's row is the actor's, moved along by the delay.
+fn timeline(rehearsal: Rehearsal) -> List<Text> {
+  script = rehearsal.script
+  var lines = [timeline_row(script, "beat", beat => "{beat}".pad_start(2))].list()
+  for role in Role.all {
+    label = "{performer(role)} {figure(role)}"
+    lines.push(timeline_row(script, label, beat => move_cell(rehearsal, role, beat)))
+    if script.cues.any(cue => cue.role == role) {
+      lines.push(timeline_row(script, "  mark", beat => mark_cell(script, role, beat)))
+    }
+  }
+
+  lines
+}
+
+fn timeline_row(script: Script, label: Str, cell: fn(Size) -> Text) -> Text {
+  var line = label.pad_end(9)
+  for beat in 1..=script.length() { line.add(cell(beat).pad_end(3)) }
+  line.trim_end()
+}
+
+fn move_cell(rehearsal: Rehearsal, role: Role, beat: Size) -> Text {
+  staging = rehearsal.script.staging
+  if beat <= staging.lag(role) { return "" }
+  move = rehearsal.moves.get(beat - staging.lag(role) - 1) else return " _"
+  if beat > rehearsal.beat() { return "({move.letter})" }
+  if staging.was_blocked(role, rehearsal.moves[..beat]) {
+    " {move.letter}!"
+  } else {
+    " {move.letter}"
+  }
+}
+
+fn mark_cell(script: Script, role: Role, beat: Size) -> Text {
+  cue = script.cues.first_where(each => each.role == role and each.beat == beat) else return ""
+  " {cue_letter(script, cue)}"
+}
+
+fn waiting_line(rehearsal: Rehearsal) -> Text {
+  staging = rehearsal.script.staging
+  names = staging.waiting(rehearsal.moves).map(move => "{move.name}")
+  queue: Text = if names.is_empty() { "nothing" } else { names.join(", ") }
+  "Waiting for the shadow ({staging.delay.with_noun("beat", "beats")} late): {queue}"
+}
