@@ -1,0 +1,107 @@
+// The written play. Each scene is a performance and the beats to watch, and its marks follow.
+import ./script { Call, Script }
+import ./stage { Move, Stage }
+import ./staging { Staging }
+
+pub data Scene { title: Text, direction: Text, script: Script }
+
+// The first three scenes teach one rule each. In the rest, both performers have to be blocked.
+pub const scenes: List<Scene> = [
+  Scene {
+    title: "Enter, Followed",
+    direction: """
+      Your shadow (&) has come loose, and copies you (@) two beats late.
+      Stand on A on beat 3: type rrr. Then think about where the shadow will be.
+      """,
+    script: script_of([".....", ".@...", "....."], delay: 2, performance: "rrrull", calls: [
+      actor(3),
+      shadow(6),
+      actor(6),
+    ]),
+  },
+  Scene {
+    title: "Mind the Furniture",
+    direction: """
+      A sofa (###) stops you, but your shadow slides right over it.
+      It copies every step that you try, even one that gets you nowhere.
+      """,
+    script: script_of(["......", "@.#...", "......"], delay: 2, performance: "rrrrur", calls: [
+      shadow(6),
+      actor(6),
+    ]),
+  },
+  Scene {
+    title: "Into the Limelight",
+    direction: """
+      You can walk through a pool of light (:::), but your shadow can't.
+      A step that the light stops is gone for good.
+      """,
+    script: script_of(["......", "@.:...", "......"], delay: 2, performance: "rrrrdll", calls: [
+      actor(4),
+      shadow(7),
+      actor(7),
+    ]),
+  },
+  Scene {
+    title: "A Chair and a Lamp",
+    direction: "The two of you have quarreled, and mean to end the scene far apart.",
+    script: script_of(
+      [".......", ".@.#...", "...:...", "......."],
+      delay: 2,
+      performance: "rrrdlluu",
+      calls: [actor(5), shadow(8), actor(8)],
+    ),
+  },
+  Scene {
+    title: "Across the Moonlit Garden",
+    direction: """
+      Your shadow enters from the far wing, and is in no hurry.
+      The edge of the stage stops you both, which has its uses.
+      """,
+    script: script_of(
+      ["..:::..", "@.:.:.&", ".......", ".#...#."],
+      delay: 3,
+      performance: "rddrllulrd",
+      calls: [actor(4), shadow(8), shadow(10), actor(10)],
+    ),
+  },
+  Scene {
+    title: "The Banquet",
+    direction: "Four candles, one long table, and a guest who thinks nothing of crossing it.",
+    script: script_of(
+      [".......", ".:###:.", "@.###..", ".:...:.", "...&..."],
+      delay: 3,
+      performance: "dduurrluuddd",
+      calls: [actor(5), shadow(8), shadow(12), actor(12)],
+    ),
+  },
+  Scene {
+    title: "The Masked Ball",
+    direction: "You lead, and your partner follows a whole bar behind. Try to look graceful.",
+    script: script_of(
+      [".#.:.#.", ".......", ":.#@#.:", ".......", ".#.:.#."],
+      delay: 4,
+      performance: "dduudurrurruuu",
+      calls: [actor(5), shadow(8), actor(10), shadow(14), actor(14)],
+    ),
+  },
+  Scene {
+    title: "Curtain Call",
+    direction: "All is forgiven. Tour the house, and take the last bow together, center stage.",
+    script: script_of(
+      ["#..:.:..#", "..#...#..", ":...&...:", ".#.:.:.#.", "....@...."],
+      delay: 5,
+      performance: "rrruddllllullurrrl",
+      calls: [actor(4), shadow(9), actor(10), shadow(14), shadow(18), actor(18)],
+    ),
+  },
+]
+
+fn actor(beat: Size) -> Call { Call { role: :actor, beat } }
+fn shadow(beat: Size) -> Call { Call { role: :shadow, beat } }
+
+fn script_of(plan: [Text], delay: Size, performance: Str, calls: [Call]) -> Script {
+  stage = Stage.from_plan(plan.join("\n")) else panic("a scene's plan is invalid")
+  moves = Move.from_letters(performance) else panic("a scene's performance is invalid")
+  Script.from_performance(Staging { stage, delay }, moves, calls)
+}

@@ -1,0 +1,17 @@
+import ./rehearsal { Rehearsal }
+
+test "each scene is won by its performance, and ends on a cue" {
+  script = scenes[each(0..scenes.size)].script
+  var rehearsal = Rehearsal(script)
+  for move in script.performance { expect rehearsal.play(move) }
+  expect rehearsal.status() == :won
+  expect script.cues.is_sorted_by(cue => cue.beat)
+  expect script.cues.last()?.beat == script.length()
+}
+
+test "no scene is won by repeating one move" {
+  var rehearsal = Rehearsal(scenes[each(0..scenes.size)].script)
+  move = each(Move.all)
+  while rehearsal.play(move) {}
+  expect rehearsal.status() == :missed
+}
