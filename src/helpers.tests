@@ -1,3 +1,4 @@
+import ./rehearsal { Rehearsal }
 import ./script { Call, Script }
 import ./stage { Move, Stage }
 import ./staging { Staging }
@@ -17,4 +18,10 @@ pub fn corridor() -> Script {
     Call { role: :shadow, beat: 3 },
     Call { role: :actor, beat: 4 },
   ])
+}
+
+pub fn rehearsed(script: Script, letters: Str) -> Rehearsal {
+  var rehearsal = Rehearsal(script)
+  for move in moves_of(letters) { expect rehearsal.play(move) }
+  rehearsal
 }

@@ -1,11 +1,7 @@
-import ./helpers { corridor, moves_of, staging_of }
+import ./helpers { corridor, moves_of, rehearsed, staging_of }
 import ./script { Call }
 
-fn drawn_after(script: Script, letters: Str) -> Text {
-  var rehearsal = Rehearsal(script)
-  for move in moves_of(letters) { expect rehearsal.play(move) }
-  draw(rehearsal).join("\n")
-}
+fn drawn_after(script: Script, letters: Str) -> Text { draw(rehearsed(script, letters)).join("\n") }
 
 test "the opening shows both performers, and every mark" {
   expect drawn_after(corridor(), "") == """

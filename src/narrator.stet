@@ -1,0 +1,57 @@
+// Tells the player what happened on a beat, and how things stand.
+import ./rehearsal { Rehearsal }
+import ./script { Cue }
+import ./stage { Role }
+import ./view { cue_letter }
+
+table subject(role: Role) -> Str {
+  :actor  => "you"
+  :shadow => "your shadow"
+}
+
+// The blocked moves and the cues of the latest beat.
+pub fn events(rehearsal: Rehearsal) -> List<Text> {
+  blocks = Role.all.filter_map(role => block(rehearsal, role))
+  due = rehearsal.script.cues.filter(cue => cue.beat == rehearsal.beat())
+  (blocks + due.map(cue => outcome(rehearsal, cue))).map(
+    event => "Beat {rehearsal.beat()}: {event}."
+  )
+}
+
+fn block(rehearsal: Rehearsal, role: Role) -> Text? {
+  staging = rehearsal.script.staging
+  if not staging.was_blocked(role, rehearsal.moves) { return none }
+  move = try staging.tried(role, rehearsal.moves).last()
+  obstacle = match staging.stage.tile(rehearsal.position(role).toward(move)) {
+    none => "the edge"
+    some(:furniture) => "furniture"
+    some(:light) => "light"
+    some(:floor) => panic("bare floor stops nobody")
+  }
+
+  "{obstacle} stopped {subject(role)} going {move.name}"
+}
+
+fn outcome(rehearsal: Rehearsal, cue: Cue) -> Text {
+  verb = if rehearsal.has_missed(cue) { "MISSED" } else { "hit" }
+  "{subject(cue.role)} {verb} mark {cue_letter(rehearsal.script, cue)}"
+}
+
+pub fn standing(rehearsal: Rehearsal) -> Text {
+  beat = rehearsal.beat()
+  length = rehearsal.script.length()
+  delay = rehearsal.script.staging.delay
+  match rehearsal.status() {
+    :won => "Curtain! Every cue was met. Type next for the next scene."
+    :missed if has_shadow_missed(rehearsal) =>
+      "Hold! The shadow was copying beat {beat - delay}, so rewind {delay + 1} or more, or restart."
+    :missed => "Hold! Type rewind, rewind N or restart."
+    :running if beat + 1 + delay > length =>
+      "Your move for beat {beat + 1}? The curtain will fall before the shadow copies it."
+    :running => "Your move for beat {beat + 1}? The shadow will copy it on beat {beat + 1 + delay}."
+  }
+}
+
+fn has_shadow_missed(rehearsal: Rehearsal) -> Bool {
+  rehearsal.script.cues.any(cue => cue.role is :shadow and rehearsal.has_missed(cue))
+}
