@@ -1,0 +1,101 @@
+// A session at the theater: a line comes in, and some lines go out.
+import ./command { Command, Positive }
+import ./narrator
+import ./play { Scene }
+import ./rehearsal { Rehearsal }
+import ./stage { Move }
+import ./view
+
+const help = """
+  Put yourself (@) and your shadow (&) on the lettered marks on the right beats.
+  The shadow tries each of your moves a few beats late, from wherever it is.
+  Furniture (###) stops you, light (:::) stops the shadow, and the edge stops both.
+  A blocked move is used up. In the rows of beats, r! was blocked and (r) is waiting.
+
+    u d l r .      step up, down, left or right, or pause: a beat each, as in rr.u
+    rewind [N], z  take back one beat, or N
+    restart        go back to the top of the scene
+    look           show the stage again
+    next, n        go on to the next scene
+    scenes         list the scenes, and choose one with: scene N
+    help, quit
+  """
+
+pub type Game { number: Positive, scene: Scene, rehearsal: Rehearsal }
+
+pub type Reply = say(List<Text>) | leave
+
+pub fn Game.new(number: Positive) -> Game {
+  scene = play.scenes[number - 1]
+  Game { number, scene, rehearsal: Rehearsal(scene.script) }
+}
+
+pub fn Game.welcome(self) -> List<Text> {
+  lines_of("THE SHADOW MISSES ITS CUE\nMove with u d l r, pause with . and type help for more.\n\n")
+    + @opening()
+}
+
+pub fn Game.respond(edit self, line: Str) -> Reply {
+  order = command.parse(line) catch mistake { return :say(lines_of(mistake.message)) }
+  :say(match order {
+    :moves(moves) => @perform(moves)
+    :rewind(beats) => @rewind(beats)
+    :restart => @rewind(@rehearsal.beat())
+    :look => @opening()
+    :scene(number) => @go_to(number)
+    :next => @go_to(@number + 1)
+    :scenes => scene_list()
+    :help => lines_of(help)
+    :quit => return :leave
+  })
+}
+
+fn lines_of(text: Str) -> List<Text> { text.lines().map(line => "{line}") }
+
+fn Game.opening(self) -> List<Text> {
+  lines_of("== Scene {@number}: {@scene.title} ==\n{@scene.direction}") + @picture([])
+}
+
+// The news goes below the stage, where the player's eye is after typing.
+fn Game.picture(self, news: [Text]) -> List<Text> {
+  var lines: List<Text> = [""]
+  lines.append(view.draw(@rehearsal))
+  lines.push("")
+  lines.extend(news)
+  lines.push(narrator.standing(@rehearsal))
+  lines
+}
+
+fn Game.perform(edit self, moves: [Move]) -> List<Text> {
+  if @rehearsal.status() is not :running { return [narrator.standing(@rehearsal)] }
+
+  var news = List<Text>()
+  for index, move in moves {
+    if not @rehearsal.play(move) {
+      news.push("Left unplayed: {(moves.size - index).with_noun("move", "moves")}.")
+      break
+    }
+
+    news.append(narrator.events(@rehearsal))
+  }
+
+  @picture(news)
+}
+
+// Going back further than the top of the scene stops there.
+fn Game.rewind(edit self, beats: Int) -> List<Text> {
+  if @rehearsal.beat() == 0 { return ["You're already at the top of the scene."] }
+  taken = min(beats, @rehearsal.beat())
+  @rehearsal.rewind_to(@rehearsal.beat() - taken)
+  @picture(["Rewound {taken.with_noun("beat", "beats")}."])
+}
+
+fn Game.go_to(edit self, number: Positive) -> List<Text> {
+  if number > play.scenes.size { return ["The play has {play.scenes.size} scenes."] }
+  self = Game(number)
+  @opening()
+}
+
+fn scene_list() -> List<Text> {
+  List.filled_by(play.scenes.size, index => "  {index + 1}  {play.scenes[index].title}")
+}

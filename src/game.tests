@@ -1,0 +1,46 @@
+fn Game.reply(edit self, line: Str) -> Text {
+  :say(lines) = @respond(line) else panic("the player left")
+  lines.join("\n")
+}
+
+test "the first scene can be missed, rewound and won" {
+  var game = Game(1)
+  expect game.reply("rrulll").ends_with("""
+    Beat 3: you MISSED mark A.
+    Left unplayed: 3 moves.
+    Hold! Type rewind, rewind N or restart.
+    """)
+  expect game.reply("r") == "Hold! Type rewind, rewind N or restart."
+  expect game.reply("z").contains("Rewound 1 beat.")
+  expect game.reply("rlul").ends_with("""
+    Beat 6: your shadow MISSED mark B.
+    Beat 6: you hit mark C.
+    Hold! The shadow was copying beat 4, so rewind 3 or more, or restart.
+    """)
+  _ = game.reply("rewind 3")
+  expect game.reply("ull").ends_with("Curtain! Every cue was met. Type next for the next scene.")
+  expect game.reply("next").starts_with("== Scene 2: Mind the Furniture ==")
+}
+
+test "a rewind stops at the top of the scene" {
+  var game = Game(1)
+  expect game.reply("rewind") == "You're already at the top of the scene."
+  _ = game.reply("rr")
+  expect game.reply(each("restart", "rewind 9223372036854775807")).contains("Rewound 2 beats.")
+  expect game == Game(1)
+}
+
+test "mistakes and questions cost no beats" {
+  var game = Game(1)
+  _ = game.reply("r")
+  before = copy game
+  _ = game.reply(each("rrx", "rewind 0", "scene", "help", "scenes", "look", ""))
+  expect game == before
+}
+
+test "a scene can be chosen by its number" {
+  var game = Game(1)
+  expect game.reply("scenes").contains("6  The Banquet")
+  expect game.reply("scene 6").starts_with("== Scene 6: The Banquet ==")
+  expect game.reply("scene 9") == "The play has 8 scenes."
+}
