@@ -8,6 +8,8 @@ pub type Command =
   | rewind(Positive)
   | restart
   | look
+  | hint
+  | answer
   | scene(Positive)
   | next
   | scenes
@@ -28,6 +30,8 @@ pub fn parse(line: Str) -> Command {
     ["rewind" | "z"] => :rewind(1)
     ["rewind" | "z", count] => :rewind(positive(count) else fail Mistake.bad_rewind)
     ["restart"] => :restart
+    ["hint" | "h"] => :hint
+    ["answer"] => :answer
     ["scene"] => fail Mistake.bad_scene
     ["scene", number] => :scene(positive(number) else fail Mistake.bad_scene)
     ["next" | "n"] => :next

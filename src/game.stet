@@ -2,6 +2,7 @@
 import ./command { Command, Positive }
 import ./narrator
 import ./play { Scene }
+import ./prompter
 import ./rehearsal { Rehearsal }
 import ./stage { Move }
 import ./view
@@ -15,6 +16,8 @@ const help = """
     u d l r .      step up, down, left or right, or pause: a beat each, as in rr.u
     rewind [N], z  take back one beat, or N
     restart        go back to the top of the scene
+    hint, h        ask the prompter for a move, or how far to rewind
+    answer         see the performance that the script came from
     look           show the stage again
     next, n        go on to the next scene
     scenes         list the scenes, and choose one with: scene N
@@ -42,6 +45,8 @@ pub fn Game.respond(edit self, line: Str) -> Reply {
     :rewind(beats) => @rewind(beats)
     :restart => @rewind(@rehearsal.beat())
     :look => @opening()
+    :hint => [@hint()]
+    :answer => [@answer()]
     :scene(number) => @go_to(number)
     :next => @go_to(@number + 1)
     :scenes => scene_list()
@@ -88,6 +93,22 @@ fn Game.rewind(edit self, beats: Int) -> List<Text> {
   taken = min(beats, @rehearsal.beat())
   @rehearsal.rewind_to(@rehearsal.beat() - taken)
   @picture(["Rewound {taken.with_noun("beat", "beats")}."])
+}
+
+fn Game.hint(self) -> Text {
+  if @rehearsal.status() is :won { return narrator.standing(@rehearsal) }
+  advice = prompter.advise(@rehearsal)
+  wasted = @rehearsal.beat() - advice.kept
+  if wasted > 0 {
+    return "The prompter whispers: it went wrong on beat {advice.kept + 1}, so rewind {wasted}."
+  }
+
+  "The prompter whispers: this can still be won. Try {advice.performance[advice.kept].name}."
+}
+
+fn Game.answer(self) -> Text {
+  letters = @rehearsal.script.performance.map(move => "{move.letter}").join("")
+  "From the top of the scene, the first cast played: {letters}"
 }
 
 fn Game.go_to(edit self, number: Positive) -> List<Text> {

@@ -8,14 +8,14 @@ test "the first scene can be missed, rewound and won" {
   expect game.reply("rrulll").ends_with("""
     Beat 3: you MISSED mark A.
     Left unplayed: 3 moves.
-    Hold! Type rewind, rewind N or restart.
+    Hold! Type rewind, rewind N, restart or hint.
     """)
-  expect game.reply("r") == "Hold! Type rewind, rewind N or restart."
+  expect game.reply("r") == "Hold! Type rewind, rewind N, restart or hint."
   expect game.reply("z").contains("Rewound 1 beat.")
   expect game.reply("rlul").ends_with("""
     Beat 6: your shadow MISSED mark B.
     Beat 6: you hit mark C.
-    Hold! The shadow was copying beat 4, so rewind 3 or more, or restart.
+    Hold! The shadow was copying beat 4, so rewind 3 or more, or ask for a hint.
     """)
   _ = game.reply("rewind 3")
   expect game.reply("ull").ends_with("Curtain! Every cue was met. Type next for the next scene.")
@@ -34,7 +34,7 @@ test "mistakes and questions cost no beats" {
   var game = Game(1)
   _ = game.reply("r")
   before = copy game
-  _ = game.reply(each("rrx", "rewind 0", "scene", "help", "scenes", "look", ""))
+  _ = game.reply(each("rrx", "rewind 0", "scene", "help", "scenes", "hint", "answer", "look", ""))
   expect game == before
 }
 
@@ -43,4 +43,27 @@ test "a scene can be chosen by its number" {
   expect game.reply("scenes").contains("6  The Banquet")
   expect game.reply("scene 6").starts_with("== Scene 6: The Banquet ==")
   expect game.reply("scene 9") == "The play has 8 scenes."
+}
+
+fn last_word(reply: Str) -> Text {
+  word = reply.words().last() else panic("the reply is empty")
+  word.trim_suffix(".")
+}
+
+test "doing as the prompter says wins any scene, even after a bad start" {
+  var game = Game(each(1..=8))
+  _ = game.reply("dldldldldl")
+  for _ in 0..=game.rehearsal.script.length() {
+    hint = game.reply("hint")
+    if hint.contains("rewind") { _ = game.reply("rewind {last_word(hint)}") }
+    if hint.contains("Try") { _ = game.reply(last_word(hint)) }
+  }
+
+  expect game.reply("hint").starts_with("Curtain!")
+}
+
+test "typing the answer wins any scene" {
+  var game = Game(each(1..=8))
+  answer = last_word(game.reply("answer"))
+  expect game.reply(answer).contains("Curtain!")
 }

@@ -14,7 +14,7 @@ test "a block says what was in the way" {
 test "a missed cue holds the show" {
   rehearsal = rehearsed(corridor(), "r.")
   expect events(rehearsal) == ["Beat 2: you MISSED mark A."]
-  expect standing(rehearsal) == "Hold! Type rewind, rewind N or restart."
+  expect standing(rehearsal) == "Hold! Type rewind, rewind N, restart or hint."
 }
 
 test "the player is told when the shadow will copy the next move" {

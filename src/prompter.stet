@@ -1,0 +1,109 @@
+// Searches the ways to finish a script, and gives hints.
+//
+// Where the shadow will be on beat b is settled by the first b - delay moves. So the search moves
+// both performers at once and brings the shadow's cues forward, and needs no queue in its state.
+import ./rehearsal { Rehearsal }
+import ./script { Cue, Script, meets }
+import ./stage { Move, Spot }
+import ./staging { Staging }
+
+// Where each performer is once they've tried the first `made` moves.
+data State { made: Size, actor: Spot, shadow: Spot }
+
+type Search { staging: Staging, cues: List<Cue>, length: Size, known: Map<State, Int> }
+
+fn Search.new(script: Script, take cues: List<Cue>) -> Search {
+  Search { staging: script.staging, cues, length: script.length(), known: Map() }
+}
+
+fn Search.start(self) -> State {
+  State { made: 0, actor: @staging.stage.start(:actor), shadow: @staging.stage.start(:shadow) }
+}
+
+fn Search.after(self, state: State, move: Move) -> State {
+  State {
+    made: state.made + 1,
+    actor: @staging.stage.step(:actor, state.actor, move),
+    shadow: @staging.stage.step(:shadow, state.shadow, move),
+  }
+}
+
+fn Search.misses_a_cue(self, state: State) -> Bool {
+  @cues.any(cue => {
+    spot = if cue.role is :actor { state.actor } else { state.shadow }
+    cue.beat - @staging.lag(cue.role) == state.made and spot != cue.mark
+  })
+}
+
+// How many ways of playing the remaining beats meet the remaining cues. There are five moves to a
+// beat, so the count fits an Int for scripts of up to 27 beats.
+fn Search.ways(edit self, state: State) -> Int {
+  if @misses_a_cue(state) { return 0 }
+  if state.made == @length { return 1 }
+  if @known.get(state) is some(count) { return count }
+
+  var total = 0
+  for move in Move.all { total += @ways(@after(state, move)) }
+  @known[state] = total
+  total
+}
+
+// The move that leaves the most ways to finish.
+fn Search.best_move(edit self, state: State) -> Move {
+  var best = Move.pause, most = 0
+  for move in Move.all {
+    count = @ways(@after(state, move))
+    if count > most {
+      best = move
+      most = count
+    }
+  }
+
+  best
+}
+
+// A winning performance that begins with the first `kept` of the player's moves.
+pub data Advice { kept: Size, performance: List<Move> }
+
+// Keeps as many of the player's moves as can still lead to a win.
+pub fn advise(rehearsal: Rehearsal) -> Advice {
+  claim result.kept <= rehearsal.moves.size
+  claim result.performance.size == rehearsal.script.length()
+  claim result.performance[..result.kept] == rehearsal.moves[..result.kept]
+  claim every cue in rehearsal.script.cues {
+    meets(rehearsal.script.staging, result.performance, cue)
+  }
+
+  advice = search_from(rehearsal)
+  if not is_sound(advice, rehearsal) { panic("the prompter's advice doesn't win") }
+  advice
+}
+
+fn search_from(rehearsal: Rehearsal) -> Advice {
+  var search = Search(rehearsal.script, rehearsal.script.cues)
+  var state = search.start(), performance = List<Move>()
+  for move in rehearsal.moves {
+    next = search.after(state, move)
+    if search.ways(next) == 0 { break }
+    state = next
+    performance.push(move)
+  }
+
+  kept = performance.size
+  while performance.size < search.length {
+    move = search.best_move(state)
+    state = search.after(state, move)
+    performance.push(move)
+  }
+
+  Advice { kept, performance }
+}
+
+// Judges advice by the game's own rules, and not by the search's shortcut.
+fn is_sound(advice: Advice, rehearsal: Rehearsal) -> Bool {
+  script = rehearsal.script
+  advice.kept <= rehearsal.moves.size
+    and advice.performance.size == script.length()
+    and advice.performance[..advice.kept] == rehearsal.moves[..advice.kept]
+    and script.cues.all(cue => script.is_met(cue, advice.performance))
+}

@@ -1,0 +1,52 @@
+import ./helpers { corridor, moves_of, rehearsed, staging_of }
+import ./script { Call }
+import ./stage { Role }
+
+test "good moves are kept, and finished" {
+  expect advise(rehearsed(corridor(), "rr")) == Advice { kept: 2, performance: moves_of("rrll") }
+}
+
+test "a dead end is seen before the cue is missed" {
+  rehearsal = rehearsed(corridor(), ".")
+  expect rehearsal.status() == :running
+  expect advise(rehearsal).kept == 0
+}
+
+test "the check refuses advice that loses, stops short or rewrites what's kept" {
+  rehearsal = rehearsed(corridor(), "d")
+  expect is_sound(Advice { kept: 0, performance: moves_of("rrll") }, rehearsal)
+  expect not is_sound(Advice { kept: 0, performance: moves_of(each("rrl.", "rrl")) }, rehearsal)
+  expect not is_sound(Advice { kept: each(1, 2), performance: moves_of("rrll") }, rehearsal)
+}
+
+// Tries every way of playing on.
+fn can_win(rehearsal: Rehearsal) -> Bool {
+  if rehearsal.status() is not :running { return rehearsal.status() is :won }
+  Move.all.any(move => {
+    var next = copy rehearsal
+    next.play(move) and can_win(next)
+  })
+}
+
+type Beat = Int where 1 <= it <= 5
+type Delay = Int where 0 <= it <= 3
+
+test "advice goes back no further than trying everything would" (
+  delay: Delay,
+  performance: [Move; 5],
+  calls: [(Role, Beat); 3],
+  moves: List<Move>,
+) {
+  var rehearsal = Rehearsal(
+    Script.from_performance(
+      staging_of("@#.\n:.&", delay),
+      performance.list(),
+      calls.map(((role, beat)) => Call { role, beat }),
+    )
+  )
+  for move in moves { _ = rehearsal.play(move) }
+
+  kept = advise(rehearsal).kept
+  while not can_win(rehearsal) { rehearsal.rewind_to(rehearsal.beat() - 1) }
+  expect kept == rehearsal.beat()
+}
