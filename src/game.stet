@@ -1,5 +1,6 @@
 // A session at the theater: a line comes in, and some lines go out.
 import ./command { Command, Positive }
+import ./improv
 import ./narrator
 import ./play { Scene }
 import ./prompter
@@ -29,7 +30,7 @@ pub type Game { number: Positive, scene: Scene, rehearsal: Rehearsal }
 pub type Reply = say(List<Text>) | leave
 
 pub fn Game.new(number: Positive) -> Game {
-  scene = play.scenes[number - 1]
+  scene = if number <= play.scenes.size { play.scenes[number - 1] } else { improv.scene(number) }
   Game { number, scene, rehearsal: Rehearsal(scene.script) }
 }
 
@@ -48,7 +49,7 @@ pub fn Game.respond(edit self, line: Str) -> Reply {
     :hint => [@hint()]
     :answer => [@answer()]
     :scene(number) => @go_to(number)
-    :next => @go_to(@number + 1)
+    :next => @go_on()
     :scenes => scene_list()
     :help => lines_of(help)
     :quit => return :leave
@@ -111,12 +112,17 @@ fn Game.answer(self) -> Text {
   "From the top of the scene, the first cast played: {letters}"
 }
 
+fn Game.go_on(edit self) -> List<Text> {
+  number = @number.checked_add(1) else return ["That was the very last scene."]
+  @go_to(number)
+}
+
 fn Game.go_to(edit self, number: Positive) -> List<Text> {
-  if number > play.scenes.size { return ["The play has {play.scenes.size} scenes."] }
   self = Game(number)
   @opening()
 }
 
 fn scene_list() -> List<Text> {
   List.filled_by(play.scenes.size, index => "  {index + 1}  {play.scenes[index].title}")
+    + ["Any higher number is an improvised scene, which is the same each time."]
 }

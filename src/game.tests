@@ -42,7 +42,12 @@ test "a scene can be chosen by its number" {
   var game = Game(1)
   expect game.reply("scenes").contains("6  The Banquet")
   expect game.reply("scene 6").starts_with("== Scene 6: The Banquet ==")
-  expect game.reply("scene 9") == "The play has 8 scenes."
+  expect game.reply("scene 9").contains("Improvised.")
+}
+
+test "nothing follows the highest number" {
+  var game = Game(Int.max_value())
+  expect game.reply("next") == "That was the very last scene."
 }
 
 fn last_word(reply: Str) -> Text {
@@ -51,7 +56,7 @@ fn last_word(reply: Str) -> Text {
 }
 
 test "doing as the prompter says wins any scene, even after a bad start" {
-  var game = Game(each(1..=8))
+  var game = Game(each(1..=10))
   _ = game.reply("dldldldldl")
   for _ in 0..=game.rehearsal.script.length() {
     hint = game.reply("hint")
@@ -63,7 +68,7 @@ test "doing as the prompter says wins any scene, even after a bad start" {
 }
 
 test "typing the answer wins any scene" {
-  var game = Game(each(1..=8))
+  var game = Game(each(1..=10))
   answer = last_word(game.reply("answer"))
   expect game.reply(answer).contains("Curtain!")
 }

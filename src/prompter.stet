@@ -62,6 +62,19 @@ fn Search.best_move(edit self, state: State) -> Move {
   best
 }
 
+// How much the two parts get in each other's way. Of the ways to meet either performer's cues, at
+// most one in this many also meets the other's.
+pub fn tangle(script: Script) -> Int {
+  for_actor = count_ways(script, script.cues.filter(cue => cue.role is :actor))
+  for_shadow = count_ways(script, script.cues.filter(cue => cue.role is :shadow))
+  min(for_actor, for_shadow) / count_ways(script, script.cues)
+}
+
+fn count_ways(script: Script, take cues: List<Cue>) -> Int {
+  var search = Search(script, cues)
+  search.ways(search.start())
+}
+
 // A winning performance that begins with the first `kept` of the player's moves.
 pub data Advice { kept: Size, performance: List<Move> }
 

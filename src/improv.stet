@@ -1,0 +1,79 @@
+// Makes up a scene from its number: many casts wander over random stages, and the script is taken
+// from the performance that makes the best puzzle.
+import random { Rng }
+import ./play { Scene }
+import ./prompter
+import ./script { Call, Script }
+import ./stage { Move, Role, Spot, Stage, Tile }
+import ./staging { Staging }
+
+const height = 5
+const width = 7
+const auditions = 60
+
+const steps: [Move; 4] = [:up, :down, :left, :right]
+
+const characters: List<Text> = [
+  "Duchess", "Understudy", "Butler", "Ghost", "Burglar", "Widow", "Admiral", "Fool",
+]
+
+const troubles: List<Text> = [
+  "Second Thoughts", "Long Goodbye", "Alibi", "Revenge", "Last Waltz", "Cold Feet", "Double",
+]
+
+pub fn scene(number: Int) -> Scene {
+  var rng = random.new(number)
+  title = "The {pick(edit rng, characters)}'s {pick(edit rng, troubles)}"
+  delay = rng.between(2, 5)
+  scripts = List.filled_by(auditions, _ => audition(edit rng, delay))
+  Scene {
+    title,
+    direction: "Improvised. Another cast has just met every one of these cues, so you can too.",
+    script: scripts.max_by(script => merit(script)) else panic("nobody auditioned"),
+  }
+}
+
+fn pick<T: Copy>(edit rng: Rng, choices: [T]) -> T { choices[rng.below(choices.size)] }
+
+// Marks should be apart from each other and from the starts. After that, the more tangled the
+// better.
+fn merit(script: Script) -> (Size, Int) {
+  starts = Role.all.map(role => script.staging.stage.start(role))
+  (Set.of(starts + script.cues.map(cue => cue.mark)).size, prompter.tangle(script))
+}
+
+fn audition(edit rng: Rng, delay: Size) -> Script {
+  length = delay + rng.between(7, 9)
+  calls = [
+    Call { role: :actor, beat: rng.between(3, 5) },
+    Call { role: :shadow, beat: delay + rng.between(3, 5) },
+    Call { role: :shadow, beat: length },
+    Call { role: :actor, beat: length },
+  ]
+
+  Script.from_performance(
+    Staging { stage: random_stage(edit rng), delay },
+    wander(edit rng, length),
+    calls.sorted_by(call => call.beat),
+  )
+}
+
+fn random_stage(edit rng: Rng) -> Stage {
+  var spots = List.filled_by(height * width, at => Spot { row: at / width, column: at % width })
+  rng.shuffle(edit spots)
+
+  // The performers get the first two spots, and the scenery gets the next ten.
+  var rows = List.filled(height, List.filled(width, Tile.floor))
+  for spot in spots[2..7] { rows[spot.row][spot.column] = :furniture }
+  for spot in spots[7..12] { rows[spot.row][spot.column] = :light }
+  Stage.of(rows, spots[0], spots[1]) else panic("scenery was put on a performer")
+}
+
+// Tends to keep going the same way, so that the marks are spread over the stage.
+fn wander(edit rng: Rng, length: Size) -> List<Move> {
+  var move = pick(edit rng, steps)
+  List.filled_by(length, _ => {
+    if rng.below(5) < 3 { move = pick(edit rng, steps) }
+    move
+  })
+}
