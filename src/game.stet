@@ -11,8 +11,9 @@ import ./view
 const help = """
   Put yourself (@) and your shadow (&) on the lettered marks on the right beats.
   The shadow tries each of your moves a few beats late, from wherever it is.
-  Furniture (###) stops you, light (:::) stops the shadow, and the edge stops both.
-  A blocked move is used up. In the rows of beats, r! was blocked and (r) is waiting.
+  Furniture (###) stops you, and light (:::) stops the shadow. The edge stops
+  you both. A blocked move is used up. In the rows of beats under the stage,
+  r! is a move that was blocked, and (r) is one still waiting for the shadow.
 
     u d l r .      step up, down, left or right, or pause: a beat each, as in rr.u
     rewind [N], z  take back one beat, or N
@@ -35,7 +36,7 @@ pub fn Game.new(number: Positive) -> Game {
 }
 
 pub fn Game.welcome(self) -> List<Text> {
-  lines_of("THE SHADOW MISSES ITS CUE\nMove with u d l r, pause with . and type help for more.\n\n")
+  lines_of("THE SHADOW MISSES ITS CUE\nMove with u d l r, pause with . and type help for more.")
     + @opening()
 }
 
@@ -59,7 +60,7 @@ pub fn Game.respond(edit self, line: Str) -> Reply {
 fn lines_of(text: Str) -> List<Text> { text.lines().map(line => "{line}") }
 
 fn Game.opening(self) -> List<Text> {
-  lines_of("== Scene {@number}: {@scene.title} ==\n{@scene.direction}") + @picture([])
+  lines_of("\n== Scene {@number}: {@scene.title} ==\n{@scene.direction}") + @picture([])
 }
 
 // The news goes below the stage, where the player's eye is after typing.
@@ -83,6 +84,10 @@ fn Game.perform(edit self, moves: [Move]) -> List<Text> {
     }
 
     news.append(narrator.events(@rehearsal))
+  }
+
+  if @rehearsal.status() is :won and @number == play.scenes.size {
+    news.append(lines_of(play.epilogue))
   }
 
   @picture(news)

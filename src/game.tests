@@ -15,11 +15,11 @@ test "the first scene can be missed, rewound and won" {
   expect game.reply("rlul").ends_with("""
     Beat 6: your shadow MISSED mark B.
     Beat 6: you hit mark C.
-    Hold! The shadow was copying beat 4, so rewind 3 or more, or ask for a hint.
+    Hold! The shadow was copying beat 4, so rewind 3 or more, or type hint.
     """)
   _ = game.reply("rewind 3")
   expect game.reply("ull").ends_with("Curtain! Every cue was met. Type next for the next scene.")
-  expect game.reply("next").starts_with("== Scene 2: Mind the Furniture ==")
+  expect game.reply("next").starts_with("\n== Scene 2: Mind the Furniture ==")
 }
 
 test "a rewind stops at the top of the scene" {
@@ -41,7 +41,7 @@ test "mistakes and questions cost no beats" {
 test "a scene can be chosen by its number" {
   var game = Game(1)
   expect game.reply("scenes").contains("6  The Banquet")
-  expect game.reply("scene 6").starts_with("== Scene 6: The Banquet ==")
+  expect game.reply("scene 6").starts_with("\n== Scene 6: The Banquet ==")
   expect game.reply("scene 9").contains("Improvised.")
 }
 
@@ -71,4 +71,18 @@ test "typing the answer wins any scene" {
   var game = Game(each(1..=10))
   answer = last_word(game.reply("answer"))
   expect game.reply(answer).contains("Curtain!")
+}
+
+test "winning the last written scene ends the play" {
+  var game = Game(8)
+  expect not game.reply("rrrud").contains("end of the play")
+  expect game.reply("dllllullurrrl").contains("end of the play")
+}
+
+test "every line fits in 80 columns" {
+  var game = Game(each(1..=12))
+  answer = last_word(game.reply("answer"))
+  for line in ["help", "scenes", "look", "x", "dldldldldl", "hint", "restart", answer[..]] {
+    expect game.reply(line).lines().all(each => each.size <= 80)
+  }
 }

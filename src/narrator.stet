@@ -43,7 +43,7 @@ pub fn standing(rehearsal: Rehearsal) -> Text {
   delay = rehearsal.script.staging.delay
   match rehearsal.status() {
     :won => "Curtain! Every cue was met. Type next for the next scene."
-    :missed if has_shadow_missed(rehearsal) => "Hold! The shadow was copying beat {beat - delay}, so rewind {delay + 1} or more, or ask for a hint."
+    :missed if has_shadow_missed(rehearsal) => "Hold! The shadow was copying beat {beat - delay}, so rewind {delay + 1} or more, or type hint."
     :missed => "Hold! Type rewind, rewind N, restart or hint."
     :running if beat + 1 + delay > length =>
       "Your move for beat {beat + 1}? The curtain will fall before the shadow copies it."

@@ -97,6 +97,14 @@ pub const scenes: List<Scene> = [
   },
 ]
 
+pub const epilogue = """
+
+  You bow. Five beats later, to the loudest applause of the night, so does it.
+  That's the end of the play, but the company will improvise for as long as
+  you care to stay.
+
+  """
+
 fn actor(beat: Size) -> Call { Call { role: :actor, beat } }
 fn shadow(beat: Size) -> Call { Call { role: :shadow, beat } }
 

@@ -36,12 +36,20 @@ table texture(tile: Tile) -> Str {
   :light     => ":::"
 }
 
-// A square has room for the actor, a mark and the shadow, so that none of them hides another.
+// A performer stands in the middle of a square, or to one side if it's shared with a mark or with
+// the other performer.
 fn square(rehearsal: Rehearsal, spot: Spot, tile: Tile) -> Text {
   var signs = texture(tile).char_list()
-  if mark_letter(rehearsal.script, spot) is some(letter) { signs[1] = letter }
-  if rehearsal.position(:actor) == spot { signs[0] = figure(:actor) }
-  if rehearsal.position(:shadow) == spot { signs[2] = figure(:shadow) }
+  mark = mark_letter(rehearsal.script, spot)
+  here = Role.all.filter(role => rehearsal.position(role) == spot)
+  if mark is none and here is [alone] {
+    signs[1] = figure(alone)
+  } else {
+    if mark is some(letter) { signs[1] = letter }
+    if here.has(:actor) { signs[0] = figure(:actor) }
+    if here.has(:shadow) { signs[2] = figure(:shadow) }
+  }
+
   "{signs[0]}{signs[1]}{signs[2]}"
 }
 

@@ -22,7 +22,7 @@ test "blocked moves, waiting moves and a missed cue all show" {
   expect drawn_after(corridor(), "dr") == """
     +-------------+  beat  2  you    on A  MISSED
     |  C  @B  :A: |  beat  3  shadow on B  in 1
-    | ##&  .   .  |  beat  4  you    on C  in 2
+    | #&#  .   .  |  beat  4  you    on C  in 2
     +-------------+
     beat      1  2  3  4
     you @     d! r  _  _
