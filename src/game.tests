@@ -86,3 +86,22 @@ test "every line fits in 80 columns" {
     expect game.reply(line).lines().all(each => each.size <= 80)
   }
 }
+
+type Typed = step(Move) | back(Positive) | word(Word) | noise(Text)
+type Word = restart | hint | answer | look | next
+
+test "whatever is typed, the scene can still be won from the top" (session: List<Typed>) {
+  var game = Game(1)
+  for typed in session {
+    _ = game.respond(match typed {
+      :step(move) => "{move.name}"
+      :back(beats) => "rewind {beats}"
+      :word(word) => "{word.name}"
+      :noise(text) => text
+    })
+  }
+
+  _ = game.reply("restart")
+  answer = last_word(game.reply("answer"))
+  expect game.reply(answer).contains("Curtain!")
+}

@@ -2,6 +2,7 @@
 // out from them, so a rewind can't leave anything stale behind.
 import ./script { Cue, Script, meets }
 import ./stage { Move, Role, Spot }
+import ./staging { stands }
 
 pub type Status = running | missed | won
 
@@ -17,7 +18,11 @@ pub fn Rehearsal.new(take script: Script) -> Rehearsal { Rehearsal { script } }
 // The latest beat, which is 0 before the first move.
 pub fn Rehearsal.beat(self) -> Size { @moves.size }
 
-pub fn Rehearsal.position(self, role: Role) -> Spot { @script.staging.position(role, @moves) }
+pub fn Rehearsal.position(self, role: Role) -> Spot {
+  claim result == stands(@script.staging, role, @moves)
+
+  @script.staging.position(role, @moves)
+}
 
 pub fn Rehearsal.has_missed(self, cue: Cue) -> Bool {
   claim result == (cue.beat <= @moves.size and not meets(@script.staging, @moves, cue))

@@ -26,6 +26,14 @@ pub data Spot { row: Int, column: Int }
 
 // Returns the spot that a move aims for, which may be blocked or off the stage.
 pub fn Spot.toward(self, move: Move) -> Spot {
+  claim match move {
+    :pause => result == self
+    :up => result.row == @row - 1 and result.column == @column
+    :down => result.row == @row + 1 and result.column == @column
+    :left => result.row == @row and result.column == @column - 1
+    :right => result.row == @row and result.column == @column + 1
+  }
+
   Spot { row: @row + move.down_by, column: @column + move.right_by }
 }
 
