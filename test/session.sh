@@ -1,0 +1,35 @@
+#!/bin/sh
+# Plays the built program, $PROGRAM, through pipes.
+set -eu
+
+# Each reply has to arrive before the next line is typed.
+mkfifo typed shown
+timeout 30 "$PROGRAM" < typed > shown &
+exec 3> typed 4< shown
+
+wait_for() {
+  while read -r line <&4; do
+    case $line in *"$1"*) return ;; esac
+  done
+  echo "the game never said: $1"
+  exit 1
+}
+
+wait_for 'Your move for beat 1?'
+echo rr >&3
+wait_for 'late): right, right'
+echo rull >&3
+wait_for 'Curtain!'
+echo quit >&3
+wait_for 'Exeunt.'
+wait $!
+
+# The first 200 scenes are won by their own answers.
+for scene in $(seq 200); do printf 'scene %s\nanswer\n' "$scene"; done | "$PROGRAM" > answers
+awk '/first cast played/ { print "scene " ++scene; print $NF }' answers | "$PROGRAM" > out
+test "$(grep -c '^Curtain!' out)" = 200
+
+# Neither bytes that aren't text nor ten million moves on a line upset it.
+{ printf '\377\000\n'; head -c 10000000 /dev/zero | tr '\0' r; echo; } | "$PROGRAM" > out
+grep -q "That's not in the script" out
+grep -q 'Left unplayed: 9,999,994 moves' out
