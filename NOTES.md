@@ -14,3 +14,13 @@
 5. Rewinding puts everything back just as it was on that beat.
 6. The moves shown as waiting are the ones that my shadow will try next.
 7. A hint never leads me into a dead end, or sends me further back than I need to go.
+
+## Other rules
+- Cues are judged after both performers have moved on that beat. Standing on a mark early or late counts for nothing.
+- Any moves that meet the cues win, whether or not they're the ones that the script came from.
+- A line with an unknown word in it plays no moves at all. Moves typed past a missed cue or the curtain are dropped, and the game says how many.
+- Moves may also be words (`up`, `down`, `left`, `right`, `pause`), in either case, with spaces or commas between them. An empty line shows the stage, and isn't a pause.
+- Rewinding more beats than were played goes to the top of the scene. A scene that's been won can be rewound too.
+- No scene is locked, hints cost nothing, and nothing is saved. Leaving a scene forgets its moves.
+- An improvised scene depends only on its number.
+- The end of the input ends the game as `quit` does, with exit code 0. An unknown option or unreadable input gives 2.
