@@ -11,6 +11,8 @@ pub fn moves_of(letters: Str) -> List<Move> {
   Move.from_letters(letters) else panic("a letter isn't a move")
 }
 
+pub fn letters_of(moves: [Move]) -> Text { moves.map(move => "{move.letter}").join("") }
+
 // The actor walks out into the light and back, while the shadow is held up at its edge.
 pub fn corridor() -> Script {
   Script.from_performance(staging_of("@.:\n#..", 1), moves_of("rrll"), [

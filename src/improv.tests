@@ -1,3 +1,4 @@
+import ./helpers { letters_of, moves_of, staging_of }
 import ./rehearsal { Rehearsal }
 
 test "an improvised scene is won by its performance" (number: Int) {
@@ -7,9 +8,37 @@ test "an improvised scene is won by its performance" (number: Int) {
   expect rehearsal.status() == :won
 }
 
+// Players come back to a scene by its number, so these were recorded from the first version.
 test "a number always gives the same scene" {
-  expect scene(9) == scene(9)
+  expect scene(9).title == "The Duchess's Long Goodbye"
+  plan = """
+    :......
+    ....:#.
+    #&##..:
+    .....:.
+    @:.#...
+    """
+  expect scene(9).script == Script.from_performance(staging_of(plan, 2), moves_of("rrddluuldrr"), [
+    Call { role: :actor, beat: 3 },
+    Call { role: :shadow, beat: 6 },
+    Call { role: :shadow, beat: 11 },
+    Call { role: :actor, beat: 11 },
+  ])
   expect scene(9).script != scene(10).script
+}
+
+fn title_and_answer(number: Int) -> (Text, Text) {
+  made = scene(number)
+  (made.title, letters_of(made.script.performance))
+}
+
+test title_and_answer {
+  10              => ("The Fool's Alibi", "rdrrddrllll")
+  11              => ("The Understudy's Second Thoughts", "rrddrurulll")
+  100             => ("The Duchess's Second Thoughts", "rddrrrruuu")
+  1_000_000       => ("The Fool's Second Thoughts", "ddlruuulllll")
+  4_294_967_305   => ("The Burglar's Second Thoughts", "drrddddllllu")
+  Int.max_value() => ("The Duchess's Second Thoughts", "llrrulurlll")
 }
 
 test "watching only one performer seldom wins" {
