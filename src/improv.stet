@@ -10,6 +10,7 @@ import ./staging { Staging }
 const height = 5
 const width = 7
 const auditions = 60
+const max_delay = 5
 
 const steps: [Move; 4] = [:up, :down, :left, :right]
 
@@ -24,7 +25,7 @@ const troubles: List<Text> = [
 pub fn scene(number: Int) -> Scene {
   var rng = random.new(number)
   title = "The {pick(edit rng, characters)}'s {pick(edit rng, troubles)}"
-  delay = rng.between(2, 5)
+  delay = rng.between(2, max_delay)
   scripts = List.filled_by(auditions, _ => audition(edit rng, delay))
   Scene {
     title,
@@ -43,6 +44,8 @@ fn merit(script: Script) -> (Size, Int) {
 }
 
 fn audition(edit rng: Rng, delay: Size) -> Script {
+  proved require delay <= max_delay
+
   length = delay + rng.between(7, 9)
   calls = [
     Call { role: :actor, beat: rng.between(3, 5) },

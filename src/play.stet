@@ -1,5 +1,5 @@
 // The written play. Each scene is a performance and the beats to watch, and its marks follow.
-import ./script { Call, Script }
+import ./script { Call, Script, max_length }
 import ./stage { Move, Stage }
 import ./staging { Staging }
 
@@ -108,8 +108,10 @@ pub const epilogue = """
 fn actor(beat: Size) -> Call { Call { role: :actor, beat } }
 fn shadow(beat: Size) -> Call { Call { role: :shadow, beat } }
 
+// The scenes are worked out by the build, so a panic here stops the build and not a game.
 fn script_of(plan: [Text], delay: Size, performance: Str, calls: [Call]) -> Script {
   stage = Stage.from_plan(plan.join("\n")) else panic("a scene's plan is invalid")
   moves = Move.from_letters(performance) else panic("a scene's performance is invalid")
+  if moves.size > max_length { panic("a scene's performance is too long") }
   Script.from_performance(Staging { stage, delay }, moves, calls)
 }

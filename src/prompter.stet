@@ -3,24 +3,27 @@
 // Where the shadow will be on beat b is settled by the first b - delay moves. So the search moves
 // both performers at once and brings the shadow's cues forward, and needs no queue in its state.
 import ./rehearsal { Rehearsal }
-import ./script { Cue, Script, meets }
+import ./script { Cue, Script, max_length, meets }
 import ./stage { Move, Spot }
 import ./staging { Staging }
 
 // Where each performer is once they've tried the first `made` moves.
 data State { made: Size, actor: Spot, shadow: Spot }
 
-type Search { staging: Staging, cues: List<Cue>, length: Size, known: Map<State, Int> }
+// A script without its performance, and perhaps with only some of its cues.
+type Puzzle { staging: Staging, cues: List<Cue>, length: Size }
+  claim @length <= max_length
 
-fn Search.new(script: Script, take cues: List<Cue>) -> Search {
-  Search { staging: script.staging, cues, length: script.length(), known: Map() }
-}
-
-fn Search.start(self) -> State {
+fn Puzzle.start(self) -> State {
   State { made: 0, actor: @staging.stage.start(:actor), shadow: @staging.stage.start(:shadow) }
 }
 
-fn Search.after(self, state: State, move: Move) -> State {
+fn Puzzle.after(self, state: State, move: Move) -> State {
+  proved require is_possible(self, state) and state.made < @length
+
+  claim never panics
+  claim is_possible(self, result) and result.made == state.made + 1
+
   State {
     made: state.made + 1,
     actor: @staging.stage.step(:actor, state.actor, move),
@@ -28,31 +31,77 @@ fn Search.after(self, state: State, move: Move) -> State {
   }
 }
 
-fn Search.misses_a_cue(self, state: State) -> Bool {
+fn Puzzle.misses_a_cue(self, state: State) -> Bool {
   @cues.any(cue => {
     spot = if cue.role is :actor { state.actor } else { state.shadow }
     cue.beat - @staging.lag(cue.role) == state.made and spot != cue.mark
   })
 }
 
-// How many ways of playing the remaining beats meet the remaining cues. There are five moves to a
-// beat, so the count fits an Int for scripts of up to 27 beats.
+spec fn is_possible(puzzle: Puzzle, state: State) -> Bool {
+  state.made <= puzzle.length
+    and puzzle.staging.stage.admits(:actor, state.actor)
+    and puzzle.staging.stage.admits(:shadow, state.shadow)
+}
+
+// How many ways of playing the remaining beats meet the remaining cues, by trying them all.
+spec fn exact_ways(puzzle: Puzzle, state: State) -> Int {
+  decreases puzzle.length - state.made
+
+  claim 0 <= result <= 5.power(max(puzzle.length - state.made, 0))
+
+  if not is_possible(puzzle, state) or puzzle.misses_a_cue(state) { return 0 }
+  if state.made == puzzle.length { return 1 }
+  exact_ways(puzzle, puzzle.after(state, :pause))
+    + exact_ways(puzzle, puzzle.after(state, :up))
+    + exact_ways(puzzle, puzzle.after(state, :down))
+    + exact_ways(puzzle, puzzle.after(state, :left))
+    + exact_ways(puzzle, puzzle.after(state, :right))
+}
+
+type Search { puzzle: Puzzle, known: Map<State, Int> }
+  claim every state, count in @known { count == exact_ways(@puzzle, state) }
+
+fn Search.new(script: Script, take cues: List<Cue>) -> Search {
+  Search { puzzle: Puzzle { staging: script.staging, cues, length: script.length() }, known: Map() }
+}
+
 fn Search.ways(edit self, state: State) -> Int {
-  if @misses_a_cue(state) { return 0 }
-  if state.made == @length { return 1 }
+  proved require is_possible(@puzzle, state)
+
+  claim result == exact_ways(@puzzle, state) and @puzzle == old @puzzle
+
+  if @puzzle.misses_a_cue(state) { return 0 }
+  if state.made == @puzzle.length { return 1 }
   if @known.get(state) is some(count) { return count }
 
   var total = 0
-  for move in Move.all { total += @ways(@after(state, move)) }
+  for index, move in Move.all {
+    invariant @puzzle == old @puzzle
+    invariant total
+      == Move.all[..index].sum(each => exact_ways(@puzzle, @puzzle.after(state, each)))
+
+    total += @ways(@puzzle.after(state, move))
+  }
+
   @known[state] = total
   total
 }
 
+// No count overflows, and as none is negative, nor does a part of one.
+claim every puzzle: Puzzle {
+  every state: State { 0 <= exact_ways(puzzle, state) <= Int.max_value() }
+}
+
 // The move that leaves the most ways to finish.
 fn Search.best_move(edit self, state: State) -> Move {
+  proved require is_possible(@puzzle, state) and state.made < @puzzle.length
+
+  claim @puzzle == old @puzzle
+
   var best = Move.pause, most = 0
   for move in Move.all {
-    count = @ways(@after(state, move))
+    count = @ways(@puzzle.after(state, move))
     if count > most {
       best = move
       most = count
@@ -72,7 +121,7 @@ pub fn tangle(script: Script) -> Int {
 
 fn count_ways(script: Script, take cues: List<Cue>) -> Int {
   var search = Search(script, cues)
-  search.ways(search.start())
+  search.ways(search.puzzle.start())
 }
 
 // A winning performance that begins with the first `kept` of the player's moves.
@@ -94,18 +143,18 @@ pub fn advise(rehearsal: Rehearsal) -> Advice {
 
 fn search_from(rehearsal: Rehearsal) -> Advice {
   var search = Search(rehearsal.script, rehearsal.script.cues)
-  var state = search.start(), performance = List<Move>()
+  var state = search.puzzle.start(), performance = List<Move>()
   for move in rehearsal.moves {
-    next = search.after(state, move)
+    next = search.puzzle.after(state, move)
     if search.ways(next) == 0 { break }
     state = next
     performance.push(move)
   }
 
   kept = performance.size
-  while performance.size < search.length {
+  while performance.size < search.puzzle.length {
     move = search.best_move(state)
-    state = search.after(state, move)
+    state = search.puzzle.after(state, move)
     performance.push(move)
   }
 

@@ -1,3 +1,5 @@
+import sim
+import tasks
 import ./helpers { corridor, moves_of, rehearsed, staging_of }
 import ./script { Call }
 import ./stage { Role }
@@ -49,4 +51,21 @@ test "advice goes back no further than trying everything would" (
   kept = advise(rehearsal).kept
   while not can_win(rehearsal) { rehearsal.rewind_to(rehearsal.beat() - 1) }
   expect kept == rehearsal.beat()
+}
+
+fn standing_still(length: Size) -> Script {
+  Script.from_performance(staging_of("@", 5), List.filled(length, Move.pause), [
+    Call { role: :shadow, beat: length },
+  ])
+}
+
+test "the longest script is counted, even if every move wins it" {
+  script = standing_still(27)
+  expect count_ways(script, script.cues) == 7_450_580_596_923_828_125
+  expect advise(rehearsed(script, "udlr")).kept == 4
+}
+
+test "a longer script is refused" {
+  sim.allow_panics(1)
+  expect tasks.isolated(() => standing_still(28)) fails tasks.StopReport { .. }
 }

@@ -3,6 +3,10 @@
 import ./stage { Move, Role, Spot }
 import ./staging { Staging, stands }
 
+// The prompter counts the ways to play a script. With five moves to a beat, the count for a longer
+// one might not fit an Int.
+pub const max_length = 27
+
 // A performer and a beat, before the mark is known.
 pub data Call { role: Role, beat: Size }
 
@@ -18,6 +22,7 @@ pub type Script {
   pub readonly cues: List<Cue>,
   pub readonly performance: List<Move>,
 }
+  claim @performance.size <= max_length
   // Every script can be won.
   claim every cue in @cues { cue.beat >= 1 and meets(@staging, @performance, cue) }
 
@@ -26,8 +31,11 @@ pub fn Script.from_performance(
   take performance: List<Move>,
   calls: [Call],
 ) -> Script {
+  proved require performance.size <= max_length
+  require performance.size <= max_length
   require calls.all(call => 1 <= call.beat <= performance.size)
 
+  claim result.staging == staging and result.performance == performance
   claim result.cues.size == calls.size
   claim every index, call in calls {
     result.cues[index].role == call.role and result.cues[index].beat == call.beat
@@ -43,7 +51,11 @@ pub fn Script.from_performance(
 }
 
 // The number of beats until the curtain.
-pub fn Script.length(self) -> Size { @performance.size }
+pub fn Script.length(self) -> Size {
+  claim result == @performance.size
+
+  @performance.size
+}
 
 pub fn Script.is_met(self, cue: Cue, moves: [Move]) -> Bool {
   claim result == meets(@staging, moves, cue)

@@ -102,6 +102,7 @@ pub fn Stage.admits(self, role: Role, spot: Spot) -> Bool {
 pub fn Stage.step(self, role: Role, from: Spot, move: Move) -> Spot {
   require @admits(role, from)
 
+  claim never panics
   claim result == if @admits(role, from.toward(move)) { from.toward(move) } else { from }
 
   // Nobody ends up inside what stops them, or jumps over it.
