@@ -3,9 +3,11 @@
 // Where the shadow will be on beat b is settled by the first b - delay moves. So the search moves
 // both performers at once and brings the shadow's cues forward, and needs no queue in its state.
 import ./rehearsal { Rehearsal }
-import ./script { Cue, Script, max_length, meets }
-import ./stage { Move, Spot }
-import ./staging { Staging }
+import ./script { Cue, Script, is_winnable, max_length, meets, wins }
+import ./stage { Move, Role, Spot }
+import ./staging { Staging, stands }
+
+part proofs/prompter
 
 // Where each performer is once they've tried the first `made` moves.
 data State { made: Size, actor: Spot, shadow: Spot }
@@ -68,13 +70,17 @@ fn Search.new(script: Script, take cues: List<Cue>) -> Search {
 
 fn Search.ways(edit self, state: State) -> Int {
   proved require is_possible(@puzzle, state)
+  decreases @puzzle.length - state.made
 
+  claim terminates
+  claim never panics except ["deep recursion"]
   claim result == exact_ways(@puzzle, state) and @puzzle == old @puzzle
 
   if @puzzle.misses_a_cue(state) { return 0 }
   if state.made == @puzzle.length { return 1 }
   if @known.get(state) is some(count) { return count }
 
+  proof the_count_fits(@puzzle, state)
   var total = 0
   for index, move in Move.all {
     invariant @puzzle == old @puzzle
@@ -88,9 +94,8 @@ fn Search.ways(edit self, state: State) -> Int {
   total
 }
 
-// No count overflows, and as none is negative, nor does a part of one.
-claim every puzzle: Puzzle {
-  every state: State { 0 <= exact_ways(puzzle, state) <= Int.max_value() }
+proof fn the_count_fits(puzzle: Puzzle, state: State) {
+  claim exact_ways(puzzle, state) <= Int.max_value()
 }
 
 // The move that leaves the most ways to finish.
@@ -98,9 +103,16 @@ fn Search.best_move(edit self, state: State) -> Move {
   proved require is_possible(@puzzle, state) and state.made < @puzzle.length
 
   claim @puzzle == old @puzzle
+  claim if exact_ways(@puzzle, state) > 0 { exact_ways(@puzzle, @puzzle.after(state, result)) > 0 }
 
   var best = Move.pause, most = 0
-  for move in Move.all {
+  for index, move in Move.all {
+    invariant @puzzle == old @puzzle
+    invariant 0 <= most <= exact_ways(@puzzle, @puzzle.after(state, best))
+    invariant every each in Move.all[..index] {
+      exact_ways(@puzzle, @puzzle.after(state, each)) <= most
+    }
+
     count = @ways(@puzzle.after(state, move))
     if count > most {
       best = move
@@ -129,43 +141,50 @@ pub data Advice { kept: Size, performance: List<Move> }
 
 // Keeps as many of the player's moves as can still lead to a win.
 pub fn advise(rehearsal: Rehearsal) -> Advice {
+  claim terminates
+  claim never panics except ["deep recursion"]
   claim result.kept <= rehearsal.moves.size
-  claim result.performance.size == rehearsal.script.length()
+  claim wins(rehearsal.script, result.performance)
   claim result.performance[..result.kept] == rehearsal.moves[..result.kept]
-  claim every cue in rehearsal.script.cues {
-    meets(rehearsal.script.staging, result.performance, cue)
+
+  // With even one more of the player's moves, nothing wins.
+  claim if result.kept < rehearsal.moves.size {
+    not is_winnable(rehearsal.script, rehearsal.moves[..result.kept + 1])
   }
 
-  advice = search_from(rehearsal)
-  if not is_sound(advice, rehearsal) { panic("the prompter's advice doesn't win") }
-  advice
-}
+  script = rehearsal.script
+  var search = Search(script, script.cues)
+  spec puzzle = search.puzzle
+  proof a_win_is_counted(script, puzzle, script.performance, 0)
 
-fn search_from(rehearsal: Rehearsal) -> Advice {
-  var search = Search(rehearsal.script, rehearsal.script.cues)
   var state = search.puzzle.start(), performance = List<Move>()
-  for move in rehearsal.moves {
+  for index, move in rehearsal.moves {
+    invariant search.puzzle == puzzle and performance == rehearsal.moves[..index]
+    invariant state == reached(puzzle, performance) and exact_ways(puzzle, state) > 0
+    invariant is_clean(puzzle, performance)
+
     next = search.puzzle.after(state, move)
-    if search.ways(next) == 0 { break }
+    if search.ways(next) == 0 {
+      proof no_ways_is_a_dead_end(script, puzzle, rehearsal.moves[..index + 1])
+      break
+    }
+
     state = next
     performance.push(move)
   }
 
   kept = performance.size
   while performance.size < search.puzzle.length {
+    invariant search.puzzle == puzzle and kept <= performance.size <= puzzle.length
+    invariant performance[..kept] == rehearsal.moves[..kept]
+    invariant state == reached(puzzle, performance) and exact_ways(puzzle, state) > 0
+    invariant is_clean(puzzle, performance)
+
     move = search.best_move(state)
     state = search.puzzle.after(state, move)
     performance.push(move)
   }
 
+  proof a_clean_run_wins(script, puzzle, performance)
   Advice { kept, performance }
-}
-
-// Judges advice by the game's own rules, and not by the search's shortcut.
-fn is_sound(advice: Advice, rehearsal: Rehearsal) -> Bool {
-  script = rehearsal.script
-  advice.kept <= rehearsal.moves.size
-    and advice.performance.size == script.length()
-    and advice.performance[..advice.kept] == rehearsal.moves[..advice.kept]
-    and script.cues.all(cue => script.is_met(cue, advice.performance))
 }

@@ -14,13 +14,6 @@ test "a dead end is seen before the cue is missed" {
   expect advise(rehearsal).kept == 0
 }
 
-test "the check refuses advice that loses, stops short or rewrites what's kept" {
-  rehearsal = rehearsed(corridor(), "d")
-  expect is_sound(Advice { kept: 0, performance: moves_of("rrll") }, rehearsal)
-  expect not is_sound(Advice { kept: 0, performance: moves_of(each("rrl.", "rrl")) }, rehearsal)
-  expect not is_sound(Advice { kept: each(1, 2), performance: moves_of("rrll") }, rehearsal)
-}
-
 // Tries every way of playing on.
 fn can_win(rehearsal: Rehearsal) -> Bool {
   if rehearsal.status() is not :running { return rehearsal.status() is :won }

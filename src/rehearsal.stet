@@ -1,6 +1,6 @@
 // One attempt at a script. All that it keeps is the actor's moves, and everything else is worked
 // out from them, so a rewind can't leave anything stale behind.
-import ./script { Cue, Script, meets }
+import ./script { Cue, Script, is_winnable, meets, wins }
 import ./stage { Move, Role, Spot }
 import ./staging { stands }
 
@@ -67,4 +67,10 @@ pub proof fn the_performance_wins(rehearsal: Rehearsal) {
 
   claim rehearsal.status()
     == if rehearsal.moves.size == rehearsal.script.length() { :won } else { :running }
+}
+
+// Nor is any other winning performance, such as a hint's.
+pub proof fn a_winning_line_is_never_held(rehearsal: Rehearsal) {
+  claim if is_winnable(rehearsal.script, rehearsal.moves) { rehearsal.status() is not :missed }
+  claim wins(rehearsal.script, rehearsal.moves) == (rehearsal.status() is :won)
 }

@@ -26,6 +26,17 @@ pub type Script {
   // Every script can be won.
   claim every cue in @cues { cue.beat >= 1 and meets(@staging, @performance, cue) }
 
+// Whether these moves last until the curtain, and meet every cue.
+pub spec fn wins(script: Script, moves: [Move]) -> Bool {
+  moves.size == script.performance.size
+    and every cue in script.cues { meets(script.staging, moves, cue) }
+}
+
+// Whether there's a way to play on from these moves and win.
+pub spec fn is_winnable(script: Script, moves: [Move]) -> Bool {
+  any whole: List<Move> { wins(script, whole) and moves.is_prefix_of(whole) }
+}
+
 pub fn Script.from_performance(
   take staging: Staging,
   take performance: List<Move>,
