@@ -27,11 +27,18 @@ const help = """
   """
 
 pub type Game { number: Positive, scene: Scene, rehearsal: Rehearsal }
+  claim @scene == scene_numbered(@number) and @rehearsal.script == @scene.script
 
 pub type Reply = say(List<Text>) | leave
 
+fn scene_numbered(number: Positive) -> Scene {
+  if number <= play.scenes.size { play.scenes[number - 1] } else { improv.scene(number) }
+}
+
 pub fn Game.new(number: Positive) -> Game {
-  scene = if number <= play.scenes.size { play.scenes[number - 1] } else { improv.scene(number) }
+  claim result.number == number and result.rehearsal.moves.is_empty()
+
+  scene = scene_numbered(number)
   Game { number, scene, rehearsal: Rehearsal(scene.script) }
 }
 
@@ -40,7 +47,46 @@ pub fn Game.welcome(self) -> List<Text> {
     + @opening()
 }
 
+// Whether the game is in the same scene as it was, with these moves played.
+spec fn has_moves(before: Game, after: Game, moves: [Move]) -> Bool {
+  after.number == before.number and after.scene == before.scene and after.rehearsal.moves == moves
+}
+
+// Whether the typed moves were played in order, up to the last one, a missed cue or the curtain.
+spec fn has_played(before: Game, after: Game, typed: [Move]) -> Bool {
+  count = after.rehearsal.moves.size - before.rehearsal.moves.size
+  0 <= count <= typed.size
+    and has_moves(before, after, before.rehearsal.moves + typed[..count])
+    and (count == typed.size or after.rehearsal.status() is not :running)
+}
+
+spec fn has_rewound(before: Game, after: Game, beats: Int) -> Bool {
+  moves = before.rehearsal.moves
+  beats >= 0 and has_moves(before, after, moves[..max(moves.size - beats, 0)])
+}
+
+spec fn is_at_top(game: Game, number: Int) -> Bool {
+  game.number == number and game.rehearsal.moves.is_empty()
+}
+
+spec fn has_obeyed(before: Game, after: Game, order: Command) -> Bool {
+  match order {
+    :moves(typed) => has_played(before, after, typed)
+    :rewind(beats) => has_rewound(before, after, beats)
+    :restart => has_moves(before, after, [])
+    :scene(number) => is_at_top(after, number)
+    :next if before.number < Int.max_value() => is_at_top(after, before.number + 1)
+    :next | :look | :hint | :answer | :scenes | :help | :quit => after == before
+  }
+}
+
 pub fn Game.respond(edit self, line: Str) -> Reply {
+  claim if command.parse(line) returns order {
+    has_obeyed(old self, self, order) and (result is :leave) == (order is :quit)
+  }
+
+  claim if command.parse(line) fails _ { self == old self and result is :say(_) }
+
   order = command.parse(line) catch mistake { return :say(lines_of(mistake.message)) }
   :say(match order {
     :moves(moves) => @perform(moves)
@@ -74,10 +120,14 @@ fn Game.picture(self, news: [Text]) -> List<Text> {
 }
 
 fn Game.perform(edit self, moves: [Move]) -> List<Text> {
+  claim has_played(old self, self, moves)
+
   if @rehearsal.status() is not :running { return [narrator.standing(@rehearsal)] }
 
   var news = List<Text>()
   for index, move in moves {
+    invariant has_moves(old self, self, old @rehearsal.moves + moves[..index])
+
     if not @rehearsal.play(move) {
       news.push("Left unplayed: {(moves.size - index).with_noun("move", "moves")}.")
       break
@@ -95,6 +145,10 @@ fn Game.perform(edit self, moves: [Move]) -> List<Text> {
 
 // Going back further than the top of the scene stops there.
 fn Game.rewind(edit self, beats: Int) -> List<Text> {
+  require beats >= 0
+
+  claim has_rewound(old self, self, beats)
+
   if @rehearsal.beat() == 0 { return ["You're already at the top of the scene."] }
   taken = min(beats, @rehearsal.beat())
   @rehearsal.rewind_to(@rehearsal.beat() - taken)

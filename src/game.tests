@@ -1,3 +1,5 @@
+import ./helpers { letters_of }
+
 fn Game.reply(edit self, line: Str) -> Text {
   :say(lines) = @respond(line) else panic("the player left")
   lines.join("\n")
@@ -104,4 +106,74 @@ test "whatever is typed, the scene can still be won from the top" (session: List
   _ = game.reply("restart")
   answer = last_word(game.reply("answer"))
   expect game.reply(answer).contains("Curtain!")
+}
+
+type Written = Int where 1 <= it <= 8
+type Few = Int where 1 <= it <= 9
+
+// Random moves soon miss a cue, so a turn may also follow the answer, to reach the late beats.
+type Turn = follow(Few) | stray(Move, List<Move>) | take_back(Few)
+
+test "a reply draws the game as it now stands, and counts what it dropped or rewound" (
+  number: Written,
+  turns: List<Turn>,
+) {
+  var game = Game(number)
+  answer = copy game.scene.script.performance
+  for turn in turns {
+    beat = game.rehearsal.beat()
+    match turn {
+      :follow(count) => if beat < answer.size {
+        game.expect_moves(answer[beat..].first_items(count))
+      }
+      :stray(first, rest) => game.expect_moves([first].list() + rest)
+      :take_back(count) => game.expect_rewind(count)
+    }
+  }
+
+  game.expect_picture(game.reply("look"))
+}
+
+fn Game.expect_picture(self, reply: Str) {
+  expect reply.contains("\n{view.draw(@rehearsal).join("\n")}\n")
+  expect reply.ends_with(narrator.standing(@rehearsal))
+}
+
+fn Game.expect_news(self, reply: Str, news: [Text]) {
+  @expect_picture(reply)
+  lines = reply.lines()
+  expect lines[view.draw(@rehearsal).size + 2..lines.size - 1].join("\n") == news.join("\n")
+}
+
+fn Game.expect_moves(edit self, moves: [Move]) {
+  var rehearsal = copy @rehearsal, news = List<Text>(), unplayed = 0
+  for move in moves {
+    if rehearsal.play(move) { news.append(narrator.events(rehearsal)) } else { unplayed += 1 }
+  }
+
+  if unplayed > 0 {
+    news.push("Left unplayed: {unplayed.with_noun("move", "moves")}.")
+  }
+
+  if rehearsal.status() is :won and @number == 8 { news.append(lines_of(play.epilogue)) }
+
+  reply = @reply(letters_of(moves))
+  expect @rehearsal == rehearsal
+  if unplayed == moves.size {
+    expect reply == narrator.standing(rehearsal)
+  } else {
+    @expect_news(reply, news)
+  }
+}
+
+fn Game.expect_rewind(edit self, count: Int) {
+  before = copy @rehearsal.moves
+  taken = min(count, before.size)
+  reply = @reply("rewind {count}")
+  expect @rehearsal.moves == before[..before.size - taken]
+  if taken == 0 {
+    expect reply == "You're already at the top of the scene."
+  } else {
+    @expect_news(reply, ["Rewound {taken.with_noun("beat", "beats")}."])
+  }
 }
