@@ -5,6 +5,7 @@ import ./narrator
 import ./play { Scene }
 import ./prompter
 import ./rehearsal { Rehearsal }
+import ./script { is_winnable, wins }
 import ./stage { Move }
 import ./view
 
@@ -86,6 +87,9 @@ pub fn Game.respond(edit self, line: Str) -> Reply {
   }
 
   claim if command.parse(line) fails _ { self == old self and result is :say(_) }
+  claim if command.parse(line) returns :hint and @rehearsal.status() is not :won {
+    result is :say([words]) and is_true_hint(@rehearsal, words)
+  }
 
   order = command.parse(line) catch mistake { return :say(lines_of(mistake.message)) }
   :say(match order {
@@ -155,10 +159,38 @@ fn Game.rewind(edit self, beats: Int) -> List<Text> {
   @picture(["Rewound {taken.with_noun("beat", "beats")}."])
 }
 
+// While the scene can be won, a hint names a move that keeps it so. Otherwise it names the beat
+// whose move lost it, and how many beats to rewind to undo that move.
+spec fn is_true_hint(rehearsal: Rehearsal, words: Str) -> Bool {
+  script = rehearsal.script
+  moves = rehearsal.moves
+  if is_winnable(script, moves) {
+    any move: Move {
+      is_winnable(script, moves + [move])
+        and words == "The prompter whispers: this can still be won. Try {move.name}."
+    }
+  } else {
+    any kept in 0..moves.size {
+      is_winnable(script, moves[..kept])
+        and not is_winnable(script, moves[..kept + 1])
+        and words
+          == "The prompter whispers: it went wrong on beat {kept + 1}, so rewind {moves.size - kept}."
+    }
+  }
+}
+
 fn Game.hint(self) -> Text {
+  claim if @rehearsal.status() is not :won { is_true_hint(@rehearsal, result) }
+
   if @rehearsal.status() is :won { return narrator.standing(@rehearsal) }
   advice = prompter.advise(@rehearsal)
   wasted = @rehearsal.beat() - advice.kept
+  prove is_winnable(@rehearsal.script, @rehearsal.moves[..advice.kept])
+  prove if wasted > 0 { not is_winnable(@rehearsal.script, @rehearsal.moves) }
+  prove if wasted == 0 {
+    is_winnable(@rehearsal.script, @rehearsal.moves + [advice.performance[advice.kept]])
+  }
+
   if wasted > 0 {
     return "The prompter whispers: it went wrong on beat {advice.kept + 1}, so rewind {wasted}."
   }

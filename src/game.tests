@@ -69,6 +69,23 @@ test "doing as the prompter says wins any scene, even after a bad start" {
   expect game.reply("hint").starts_with("Curtain!")
 }
 
+fn hint_after(number: Positive, letters: Str) -> Text {
+  var game = Game(number)
+  _ = game.reply(letters)
+  game.reply("hint").trim_prefix("The prompter whispers: ")
+}
+
+test hint_after {
+  1, ""                   => "this can still be won. Try right."
+  1, "rrr"                => "this can still be won. Try up."
+  1, "."                  => "it went wrong on beat 1, so rewind 1."
+  1, "lrr"                => "it went wrong on beat 1, so rewind 3."
+  1, "rrrlul"             => "it went wrong on beat 4, so rewind 3."
+  8, "rrruddllllullurrr"  => "this can still be won. Try left."
+  8, "rrruddllllullurrr." => "it went wrong on beat 18, so rewind 1."
+  8, "rrruddlllluld....." => "it went wrong on beat 13, so rewind 6."
+}
+
 test "typing the answer wins any scene" {
   var game = Game(each(1..=10))
   answer = last_word(game.reply("answer"))
