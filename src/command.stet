@@ -24,7 +24,26 @@ pub table Mistake | message: Str {
 
 pub fn parse(line: Str) -> Command {
   lowered = line.lower_ascii().replace(",", " ")
-  words = lowered.words().list()
+  command_in(lowered.words().list())
+}
+
+fn command_in(words: [Str]) -> Command {
+  claim if words is ["rewind" | "z"] { succeeds and result == :rewind(1) }
+  claim if words is ["rewind" | "z", count] {
+    if positive(count) is some(beats) { succeeds and result == :rewind(beats) } else { fails }
+  }
+
+  claim if words is ["scene", digits] {
+    if positive(digits) is some(number) { succeeds and result == :scene(number) } else { fails }
+  }
+
+  // No command's name can be spelled with moves, so a line of moves is never taken for one.
+  claim if not words.is_empty() and moves_in(words) is some(moves) {
+    succeeds and result == :moves(moves)
+  }
+
+  claim if succeeds and result is :moves(moves) { moves_in(words) == moves }
+
   match words {
     [] | ["look"] => :look
     ["rewind" | "z"] => :rewind(1)
@@ -42,18 +61,27 @@ pub fn parse(line: Str) -> Command {
   }
 }
 
-fn positive(word: Str) -> Positive? { Positive.of(try word.to_int()) }
+fn positive(word: Str) -> Positive? {
+  claim if parsed_int(word) is some(number) and 1 <= number <= Int.max_value() {
+    result is some(found) and found == number
+  } else {
+    result is none
+  }
+
+  Positive.of(try word.to_int())
+}
+
+// A word is a move's name, or a run of letters.
+fn moves_in_word(word: Str) -> List<Move>? {
+  if Move.from_name(word) is some(move) { [move].list() } else { Move.from_letters(word) }
+}
 
 // One bad word spoils the whole line, so that a slip of the finger costs no beats.
 fn moves_in(words: [Str]) -> List<Move>? {
-  var moves = List<Move>()
-  for word in words {
-    if Move.from_name(word) is some(move) {
-      moves.push(move)
-    } else {
-      moves.append(try Move.from_letters(word))
-    }
-  }
+  claim (result is none) == words.any(word => moves_in_word(word) is none)
+  claim if result is some(found) { found == words.flat_map(word => moves_in_word(word) else []) }
 
+  var moves = List<Move>()
+  for word in words { moves.append(try moves_in_word(word)) }
   moves
 }

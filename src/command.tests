@@ -24,3 +24,41 @@ test "any moves read back from their letters" (first: Move, rest: List<Move>) {
   moves = [first].list() + rest
   expect parse(moves.map(move => "{move.letter}").join("")) == :moves(moves)
 }
+
+type Spelling = letter | name
+
+table Gap | text: Str {
+  space   | " "
+  comma   | ","
+  both    | " ,\t"
+}
+
+test "moves are read in order however they're spelled, unless a word is unknown" (
+  first: Move,
+  rest: List<(Gap, Move, Spelling)>,
+  is_shouted: Bool,
+) {
+  var line = "{first.name}", moves = [first].list()
+  for (gap, move, spelling) in rest {
+    line.add(gap.text)
+    line.add(if spelling is :name { "{move.name}" } else { "{move.letter}" })
+    moves.push(move)
+  }
+
+  if is_shouted { line = line.upper_ascii() }
+  expect parse(line) == :moves(moves)
+  expect parse("{line} jump") fails :unknown
+  expect parse("{line} x {line}") fails :unknown
+}
+
+test "any number reads back" (number: Positive) {
+  expect parse("rewind {number}") == :rewind(number)
+  expect parse(" Scene {number} ") == :scene(number)
+}
+
+test "a command may be given by its short name" {
+  expect parse("h") == :hint
+  expect parse("n") == :next
+  expect parse("?") == :help
+  expect parse("q") == :quit
+}

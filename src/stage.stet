@@ -13,8 +13,14 @@ pub table Move | letter: Char | down_by: Int | right_by: Int {
 
 // Reads a run of moves, such as "rr.u".
 pub fn Move.from_letters(letters: Str) -> List<Move>? {
+  spec typed = letters.chars.remaining()
+  claim (result is not none) == typed.all(letter => letter is '.' | 'u' | 'd' | 'l' | 'r')
+  claim if result is some(found) { found.map(move => move.letter) == typed }
+
   var moves = List<Move>()
   for letter in letters.chars {
+    invariant moves.map(move => move.letter) + _rest.chars.remaining() == letters.chars.remaining()
+
     moves.push(try Move.all.first_where(move => move.letter == letter))
   }
 
