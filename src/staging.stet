@@ -56,8 +56,18 @@ pub fn Staging.position(self, role: Role, moves: [Move]) -> Spot {
   spot
 }
 
+// Whether a performer tried to take a step on the latest beat, and stayed where they were.
+pub spec fn went_nowhere(staging: Staging, role: Role, moves: [Move]) -> Bool {
+  made_on = if role is :shadow { moves.size - staging.delay } else { moves.size }
+  made_on >= 1
+    and moves[made_on - 1] is not :pause
+    and stands(staging, role, moves) == stands(staging, role, moves[..moves.size - 1])
+}
+
 // Returns whether the move that a performer tried on the latest beat was stopped.
 pub fn Staging.was_blocked(self, role: Role, moves: [Move]) -> Bool {
+  claim result == went_nowhere(self, role, moves)
+
   move = @tried(role, moves).last() else return false
   not @stage.admits(role, @position(role, moves[..moves.size - 1]).toward(move))
 }
@@ -71,4 +81,14 @@ pub proof fn delay_keeps_the_path(late: Staging, prompt: Staging, moves: [Move])
     == stands(prompt, :shadow, moves[..max(moves.size - late.delay, 0)])
 
   if moves.size > 0 { delay_keeps_the_path(late, prompt, moves[..moves.size - 1]) }
+}
+
+// Whatever the actor does next, the shadow goes on to try each waiting move in its turn.
+pub proof fn waiting_moves_come_next(staging: Staging, moves: [Move], beat: Size, index: Size) {
+  spec waiting = staging.waiting(moves.first_items(beat))
+  spec due = max(beat, staging.delay) + index + 1
+  claim if index < waiting.size and due <= moves.size {
+    stands(staging, :shadow, moves[..due])
+      == staging.stage.step(:shadow, stands(staging, :shadow, moves[..due - 1]), waiting[index])
+  }
 }

@@ -1,7 +1,8 @@
 // Draws a rehearsal as lines of text.
 import ./rehearsal { Rehearsal }
-import ./script { Cue, Script }
+import ./script { Cue, Script, meets }
 import ./stage { Role, Spot, Tile }
+import ./staging { stands, went_nowhere }
 
 // The stage with the cues beside it, then the beats, then the moves that are waiting.
 pub fn draw(rehearsal: Rehearsal) -> List<Text> {
@@ -12,8 +13,17 @@ pub fn draw(rehearsal: Rehearsal) -> List<Text> {
 
 // Marks are lettered in the order of their cues, and cues on the same square share a letter.
 pub fn mark_letter(script: Script, spot: Spot) -> Char? {
+  claim (result is not none) == script.cues.any(cue => cue.mark == spot)
+  claim if result is some(letter) { letter >= 'A' }
+
   index = try Set.of(script.cues.map(cue => cue.mark)).keys().find(spot)
   Char(u8('A' + index))
+}
+
+pub proof fn a_letter_names_one_square(script: Script, one: Spot, other: Spot) {
+  claim if mark_letter(script, one) is some(letter) and mark_letter(script, other) == letter {
+    one == other
+  }
 }
 
 pub fn cue_letter(script: Script, cue: Cue) -> Char {
@@ -30,16 +40,29 @@ table figure(role: Role) -> Char {
   :shadow => '&'
 }
 
-table texture(tile: Tile) -> Str {
-  :floor     => " . "
-  :furniture => "###"
-  :light     => ":::"
+table texture(tile: Tile) -> [Char; 3] {
+  :floor     => [' ', '.', ' ']
+  :furniture => ['#', '#', '#']
+  :light     => [':', ':', ':']
 }
 
 // A performer stands in the middle of a square, or to one side if it's shared with a mark or with
 // the other performer.
-fn square(rehearsal: Rehearsal, spot: Spot, tile: Tile) -> Text {
-  var signs = texture(tile).char_list()
+fn square(rehearsal: Rehearsal, spot: Spot, tile: Tile) -> [Char; 3] {
+  claim result.has('@') == (stands(rehearsal.script.staging, :actor, rehearsal.moves) == spot)
+  claim result.has('&') == (stands(rehearsal.script.staging, :shadow, rehearsal.moves) == spot)
+  claim if mark_letter(rehearsal.script, spot) is some(letter) {
+    result[1] == letter
+  } else {
+    result.all(sign => sign < 'A')
+  }
+
+  // However crowded the square is, its furniture or light still shows.
+  claim if rehearsal.script.staging.stage.tile(spot) == tile {
+    result.has('#') == (tile is :furniture) and result.has(':') == (tile is :light)
+  }
+
+  var signs = texture(tile)
   mark = mark_letter(rehearsal.script, spot)
   here = Role.all.filter(role => rehearsal.position(role) == spot)
   if mark is none and here is [alone] {
@@ -50,14 +73,17 @@ fn square(rehearsal: Rehearsal, spot: Spot, tile: Tile) -> Text {
     if here.has(:shadow) { signs[2] = figure(:shadow) }
   }
 
-  "{signs[0]}{signs[1]}{signs[2]}"
+  signs
 }
 
 fn stage_lines(rehearsal: Rehearsal) -> List<Text> {
   var lines = List<Text>()
   for row, tiles in rehearsal.script.staging.stage.rows {
-    squares =
-      List.filled_by(tiles.size, column => square(rehearsal, Spot { row, column }, tiles[column]))
+    squares = List.filled_by(tiles.size, column => {
+      signs = square(rehearsal, Spot { row, column }, tiles[column])
+      "{signs[0]}{signs[1]}{signs[2]}"
+    })
+
     lines.push("| {squares.join(" ")} |")
   }
 
@@ -69,18 +95,23 @@ fn stage_lines(rehearsal: Rehearsal) -> List<Text> {
 
 fn cue_lines(rehearsal: Rehearsal) -> List<Text> {
   rehearsal.script.cues.map(cue => {
-    outcome = if rehearsal.has_missed(cue) {
-      "MISSED"
-    } else if cue.beat <= rehearsal.beat() {
-      "met"
-    } else {
-      "in {cue.beat - rehearsal.beat()}"
-    }
-
     beat = "{cue.beat}".pad_start(2)
     who = performer(cue.role).pad_end(6)
-    "beat {beat}  {who} on {cue_letter(rehearsal.script, cue)}  {outcome}"
+    "beat {beat}  {who} on {cue_letter(rehearsal.script, cue)}  {outcome(rehearsal, cue)}"
   })
+}
+
+fn outcome(rehearsal: Rehearsal, cue: Cue) -> Text {
+  claim (result == "met") == meets(rehearsal.script.staging, rehearsal.moves, cue)
+  claim (result == "MISSED") == rehearsal.has_missed(cue)
+
+  if rehearsal.has_missed(cue) {
+    "MISSED"
+  } else if cue.beat <= rehearsal.beat() {
+    "met"
+  } else {
+    "in {cue.beat - rehearsal.beat()}"
+  }
 }
 
 fn side_by_side(left: [Text], right: [Text]) -> List<Text> {
@@ -112,6 +143,20 @@ fn timeline_row(script: Script, label: Str, cell: fn(Size) -> Text) -> Text {
 }
 
 fn move_cell(rehearsal: Rehearsal, role: Role, beat: Size) -> Text {
+  spec made_on = if role is :shadow { beat - rehearsal.script.staging.delay } else { beat }
+  claim if made_on < 1 { result == "" }
+  claim if made_on > rehearsal.moves.size { result == " _" }
+  claim if 1 <= made_on <= rehearsal.moves.size {
+    letter = rehearsal.moves[made_on - 1].letter
+    if beat > rehearsal.moves.size {
+      result == "({letter})"
+    } else if went_nowhere(rehearsal.script.staging, role, rehearsal.moves[..beat]) {
+      result == " {letter}!"
+    } else {
+      result == " {letter}"
+    }
+  }
+
   staging = rehearsal.script.staging
   if beat <= staging.lag(role) { return "" }
   move = rehearsal.moves.get(beat - staging.lag(role) - 1) else return " _"
