@@ -1,4 +1,7 @@
 import ./helpers { corridor, rehearsed }
+import ./model { Model, Sketch, compare_written_scenes, letter_at }
+import ./prompter
+import ./script { Script }
 
 test "a quiet beat has no events" { expect events(rehearsed(corridor(), "r")).is_empty() }
 
@@ -22,4 +25,56 @@ test "the player is told when the shadow will copy the next move" {
     == "Your move for beat 3? The shadow will copy it on beat 4."
   expect standing(rehearsed(corridor(), "rrl"))
     == "Your move for beat 4? The curtain will fall before the shadow copies it."
+}
+
+test "the narrator tells the truth on every beat of the written scenes" {
+  compare_written_scenes(expect_true_story)
+}
+
+test "the narrator tells the truth on every beat of a generated script" (sketch: Sketch) {
+  sketch.compare(expect_true_story)
+}
+
+fn expect_true_story(rehearsal: Rehearsal, truth: Model) {
+  script = rehearsal.script
+  expect events(rehearsal) == true_events(script, truth)
+
+  said = standing(rehearsal)
+  missed = script.cues.filter(cue => truth.misses(cue))
+  if missed.any(cue => cue.role is :shadow) {
+    copied = truth.beat - truth.queue.size
+    expect said.contains("copying beat {copied}, so rewind {truth.queue.size + 1} or more")
+
+    // No shorter rewind would do.
+    expect prompter.advise(rehearsal).kept < copied
+  } else if not missed.is_empty() {
+    expect said.starts_with("Hold! Type rewind")
+  } else if truth.beat == script.length() {
+    expect said.starts_with("Curtain!")
+  } else {
+    due = truth.beat + 1 + script.staging.delay
+    expect said.starts_with("Your move for beat {truth.beat + 1}?")
+    expect said.ends_with("copy it on beat {due}.") == (due <= script.length())
+  }
+}
+
+fn true_events(script: Script, truth: Model) -> List<Text> {
+  names = ["you", "your shadow"]
+  var told = List<Text>()
+  for index, walker in truth.walkers {
+    if truth.beat > 0
+        and walker.attempts[truth.beat - 1] is some(made)
+        and made.obstacle is some(obstacle) {
+      told.push("Beat {truth.beat}: {obstacle} stopped {names[index]} going {made.move.name}.")
+    }
+  }
+
+  for cue in script.cues {
+    if cue.beat == truth.beat and letter_at(script, cue.mark) is some(letter) {
+      verb = if truth.misses(cue) { "MISSED" } else { "hit" }
+      told.push("Beat {truth.beat}: {names[Int(cue.role)]} {verb} mark {letter}.")
+    }
+  }
+
+  told
 }

@@ -1,0 +1,106 @@
+// A plain version of the rules, with a real queue of moves, to judge what's drawn and said. It
+// shares none of the game's code for moving, blocking or delaying.
+import ./helpers { staging_of }
+import ./play
+import ./rehearsal { Rehearsal }
+import ./script { Call, Cue, Script }
+import ./stage { Move, Role, Spot }
+
+pub data Attempt { move: Move, obstacle: Text? }
+
+// `attempts` has an entry for each beat so far, which is none until the shadow's first move.
+pub data Walker { spot: Spot, attempts: List<Attempt?> = [] }
+
+pub data Model { walkers: [Walker; 2], queue: List<Move> = [], beat: Int = 0 }
+
+fn Walker.attempt(edit self, script: Script, role: Role, move: Move) {
+  var target = @spot
+  match move {
+    :pause => {}
+    :up => target.row -= 1
+    :down => target.row += 1
+    :left => target.column -= 1
+    :right => target.column += 1
+  }
+
+  obstacle: Text? = match script.staging.stage.rows.get(target.row)?.get(target.column) {
+    none => "the edge"
+    some(:furniture) if role is :actor => "furniture"
+    some(:light) if role is :shadow => "light"
+    else => none
+  }
+
+  if obstacle is none { @spot = target }
+  @attempts.push(Attempt { move, obstacle })
+}
+
+fn Model.play(edit self, script: Script, move: Move) {
+  @beat += 1
+  @walkers[Int(Role.actor)].attempt(script, :actor, move)
+  @queue.push(move)
+  edit shadow = @walkers[Int(Role.shadow)]
+  if @queue.size > script.staging.delay {
+    shadow.attempt(script, :shadow, @queue.remove(0))
+  } else {
+    shadow.attempts.push(none)
+  }
+}
+
+pub fn Model.misses(self, cue: Cue) -> Bool {
+  cue.beat == @beat and @walkers[Int(cue.role)].spot != cue.mark
+}
+
+pub fn letter_at(script: Script, spot: Spot) -> Char? {
+  var marks = List<Spot>()
+  for cue in script.cues { marks.push_unique(cue.mark) }
+  Char("ABCDEFGHIJKLMNOPQRSTUVWXYZ"[try marks.find(spot)])
+}
+
+// Plays the moves in the game and the model, and compares them at the top and after each beat.
+fn compare_beats(script: Script, moves: [Move], compare: fn(Rehearsal, Model)) {
+  var rehearsal = Rehearsal(script)
+  stage = script.staging.stage
+  var model = Model {
+    walkers: [Walker { spot: stage.start(:actor) }, Walker { spot: stage.start(:shadow) }],
+  }
+
+  compare(rehearsal, model)
+  for move in moves {
+    if not rehearsal.play(move) { return }
+    model.play(script, move)
+    compare(rehearsal, model)
+  }
+}
+
+// In every written scene, follows the answer up to each beat, and then keeps making one move.
+pub fn compare_written_scenes(compare: fn(Rehearsal, Model)) {
+  script = play.scenes[each(0..play.scenes.size)].script
+  stray = each(Move.all)
+  for beat in 0..=script.length() {
+    compare_beats(script, script.performance[..beat] + List.filled(script.length(), stray), compare)
+  }
+}
+
+type Delay = Int where 0 <= it <= 6
+type Beat = Int where 1 <= it <= 12
+type Symbol = Int where 0 <= it <= 2
+
+// A generated script on a crowded stage, and a player who strays from its answer after some beats.
+pub data Sketch {
+  scenery: [Symbol; 10],
+  delay: Delay,
+  performance: [Move; 12],
+  calls: [(Role, Beat); 5],
+  followed: Beat,
+  strays: [Move; 12],
+}
+
+pub fn Sketch.compare(self, compare: fn(Rehearsal, Model)) {
+  signs = @scenery.map(index => "{".#:"[index..index + 1]}").join("")
+  script = Script.from_performance(
+    staging_of("{signs[..4]}\n{signs[4..5]}@{signs[5..7]}\n{signs[7..]}&", @delay),
+    @performance.list(),
+    @calls.map(((role, beat)) => Call { role, beat }),
+  )
+  compare_beats(script, script.performance[..@followed - 1] + @strays.list(), compare)
+}
