@@ -28,7 +28,7 @@ const help = """
   """
 
 pub type Game { number: Positive, scene: Scene, rehearsal: Rehearsal }
-  claim @scene == scene_numbered(@number) and @rehearsal.script == @scene.script
+  claim @rehearsal.script == @scene.script
 
 pub type Reply = say(List<Text>) | leave
 
@@ -37,7 +37,7 @@ fn scene_numbered(number: Positive) -> Scene {
 }
 
 pub fn Game.new(number: Positive) -> Game {
-  claim result.number == number and result.rehearsal.moves.is_empty()
+  claim is_at_top(result, number)
 
   scene = scene_numbered(number)
   Game { number, scene, rehearsal: Rehearsal(scene.script) }
@@ -67,7 +67,9 @@ spec fn has_rewound(before: Game, after: Game, beats: Int) -> Bool {
 }
 
 spec fn is_at_top(game: Game, number: Int) -> Bool {
-  game.number == number and game.rehearsal.moves.is_empty()
+  game.number == number
+    and game.scene == scene_numbered(game.number)
+    and game.rehearsal.moves.is_empty()
 }
 
 spec fn has_obeyed(before: Game, after: Game, order: Command) -> Bool {

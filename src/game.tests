@@ -109,7 +109,10 @@ test "every line fits in 80 columns" {
 type Typed = step(Move) | back(Positive) | word(Word) | noise(Text)
 type Word = restart | hint | answer | look | next
 
-test "whatever is typed, the scene can still be won from the top" (session: List<Typed>) {
+// Each `next` may improvise a scene, and hundreds of those would run out of time.
+type Session = List<Typed> where it.size <= 40
+
+test "whatever is typed, the scene can still be won from the top" (session: Session) {
   var game = Game(1)
   for typed in session {
     _ = game.respond(match typed {
