@@ -56,9 +56,12 @@ test "any number reads back" (number: Positive) {
   expect parse(" Scene {number} ") == :scene(number)
 }
 
-test "a command may be given by its short name" {
-  expect parse("h") == :hint
-  expect parse("n") == :next
-  expect parse("?") == :help
-  expect parse("q") == :quit
+test "each command is read from its name, or its short name" {
+  expect parse("restart") == :restart
+  expect parse("answer") == :answer
+  expect parse("scenes") == :scenes
+  expect parse(each("hint", "h")) == :hint
+  expect parse(each("next", "n")) == :next
+  expect parse(each("help", "?")) == :help
+  expect parse(each("quit", "q")) == :quit
 }

@@ -47,6 +47,12 @@ test "a scene can be chosen by its number" {
   expect game.reply("scene 9").contains("Improvised.")
 }
 
+test "a high number opens its own scene" {
+  var game = Game(1)
+  expect game.reply("scene 4294967305").contains("4294967305: The Burglar's Second Thoughts ==")
+  expect game.reply("answer").ends_with("played: drrddddllllu")
+}
+
 test "nothing follows the highest number" {
   var game = Game(Int.max_value())
   expect game.reply("next") == "That was the very last scene."

@@ -29,12 +29,18 @@ for scene in $(seq 200); do printf 'scene %s\nanswer\n' "$scene"; done | "$PROGR
 awk '/first cast played/ { print "scene " ++scene; print $NF }' answers | "$PROGRAM" > out
 test "$(grep -c '^Curtain!' out)" = 200
 
-# Scenes 9 to 200 have the titles, stages, cues, delays and answers that they had in the first
-# version. Record a new sum only if it's the drawing that changed, and not the scenes.
-sum=$(sed -n '/^== Scene 9:/,$p' answers | grep -E '^(==|\||Waiting|From the top)' | cksum)
-test "$sum" = '2756185341 75955' || { echo "the improvised scenes have changed: $sum"; exit 1; }
+# They have the titles, stages, cues, delays and answers that they had in the first version.
+# Record a new sum only if it's the drawing or a written scene that you meant to change.
+sum=$(grep -E '^(==|\+|\||Waiting|From the top)' answers | cksum)
+test "$sum" = '3442252629 97389' || { echo "the scenes have changed: $sum"; exit 1; }
 
 # Neither bytes that aren't text nor ten million moves on a line upset it.
 { printf '\377\000\n'; head -c 10000000 /dev/zero | tr '\0' r; echo; } | "$PROGRAM" > out
 grep -q "That's not in the script" out
 grep -q 'Left unplayed: 9,999,994 moves' out
+
+# Input that can't be read, such as a folder, is reported with exit code 2.
+code=0
+"$PROGRAM" < . > out 2> errors || code=$?
+test "$code" = 2
+grep -q '^shadow: ' errors
