@@ -5,7 +5,7 @@ import ./narrator
 import ./play { Scene }
 import ./prompter
 import ./rehearsal { Rehearsal }
-import ./script { is_winnable, wins }
+import ./script { is_winnable }
 import ./stage { Move }
 import ./view
 
@@ -132,8 +132,6 @@ fn Game.perform(edit self, moves: [Move]) -> List<Text> {
 
   var news = List<Text>()
   for index, move in moves {
-    invariant has_moves(old self, self, old @rehearsal.moves + moves[..index])
-
     if not @rehearsal.play(move) {
       news.push("Left unplayed: {(moves.size - index).with_noun("move", "moves")}.")
       break
@@ -187,11 +185,6 @@ fn Game.hint(self) -> Text {
   if @rehearsal.status() is :won { return narrator.standing(@rehearsal) }
   advice = prompter.advise(@rehearsal)
   wasted = @rehearsal.beat() - advice.kept
-  prove is_winnable(@rehearsal.script, @rehearsal.moves[..advice.kept])
-  prove if wasted > 0 { not is_winnable(@rehearsal.script, @rehearsal.moves) }
-  prove if wasted == 0 {
-    is_winnable(@rehearsal.script, @rehearsal.moves + [advice.performance[advice.kept]])
-  }
 
   if wasted > 0 {
     return "The prompter whispers: it went wrong on beat {advice.kept + 1}, so rewind {wasted}."

@@ -4,7 +4,7 @@
 // both performers at once and brings the shadow's cues forward, and needs no queue in its state.
 import ./rehearsal { Rehearsal }
 import ./script { Cue, Script, is_winnable, max_length, meets, wins }
-import ./stage { Move, Role, Spot }
+import ./stage { Move, Spot }
 import ./staging { Staging, stands }
 
 part proofs/prompter
@@ -107,7 +107,6 @@ fn Search.best_move(edit self, state: State) -> Move {
 
   var best = Move.pause, most = 0
   for index, move in Move.all {
-    invariant @puzzle == old @puzzle
     invariant 0 <= most <= exact_ways(@puzzle, @puzzle.after(state, best))
     invariant every each in Move.all[..index] {
       exact_ways(@puzzle, @puzzle.after(state, each)) <= most

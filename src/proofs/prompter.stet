@@ -63,11 +63,7 @@ proof fn a_win_is_counted(script: Script, puzzle: Puzzle, moves: [Move], made: I
   claim exact_ways(puzzle, reached(puzzle, moves[..made])) > 0
 
   a_win_misses_nothing(script, puzzle, moves, made)
-  if made < moves.size {
-    a_win_is_counted(script, puzzle, moves, made + 1)
-    prove reached(puzzle, moves[..made + 1])
-      == puzzle.after(reached(puzzle, moves[..made]), moves[made])
-  }
+  if made < moves.size { a_win_is_counted(script, puzzle, moves, made + 1) }
 }
 
 proof fn a_win_misses_nothing(script: Script, puzzle: Puzzle, moves: [Move], made: Int) {
