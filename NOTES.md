@@ -12,8 +12,9 @@
 3. Every script that I'm given can be won.
 4. I win exactly when every cue was met on its beat, and I can't play on past a missed cue.
 5. Rewinding puts everything back just as it was on that beat.
-6. The moves shown as waiting are the ones that my shadow will try next.
+6. The picture shows the true positions, marks and blocked moves. The moves shown as waiting are the ones that my shadow will try next.
 7. A hint never leads me into a dead end, or sends me further back than I need to go.
+8. My moves are played in the order that I type them, `rewind N` takes back just N beats, and a question or a mistake changes nothing.
 
 ## Other rules
 - Cues are judged after both performers have moved on that beat. Standing on a mark early or late counts for nothing.
@@ -22,5 +23,5 @@
 - Moves may also be words (`up`, `down`, `left`, `right`, `pause`), in either case, with spaces or commas between them. An empty line shows the stage, and isn't a pause.
 - Rewinding more beats than were played goes to the top of the scene. A scene that's been won can be rewound too.
 - No scene is locked, hints cost nothing, and nothing is saved. Leaving a scene forgets its moves.
-- An improvised scene depends only on its number.
+- An improvised scene depends only on its number, and stays the same from one version to the next.
 - The end of the input ends the game as `quit` does, with exit code 0. An unknown option or unreadable input gives 2.
