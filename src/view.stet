@@ -14,7 +14,7 @@ pub fn draw(rehearsal: Rehearsal) -> List<Text> {
 // Marks are lettered in the order of their cues, and cues on the same square share a letter.
 pub fn mark_letter(script: Script, spot: Spot) -> Char? {
   claim (result is not none) == script.cues.any(cue => cue.mark == spot)
-  claim if result is some(letter) { letter >= 'A' }
+  claim if result is some(letter) { letter is 'A'..='Z' }
 
   index = try Set.of(script.cues.map(cue => cue.mark)).keys().find(spot)
   Char(u8('A' + index))
