@@ -1,5 +1,5 @@
 // The written play. Each scene is a performance and the beats to watch, and its marks follow.
-import ./script { Call, Script, max_length }
+import ./script { Call, Script, max_cues, max_length }
 import ./stage { Move, Stage }
 import ./staging { Staging }
 
@@ -113,5 +113,6 @@ fn script_of(plan: [Text], delay: Size, performance: Str, calls: [Call]) -> Scri
   stage = Stage.from_plan(plan.join("\n")) else panic("a scene's plan is invalid")
   moves = Move.from_letters(performance) else panic("a scene's performance is invalid")
   if moves.size > max_length { panic("a scene's performance is too long") }
+  if calls.size > max_cues { panic("a scene has too many cues") }
   Script.from_performance(Staging { stage, delay }, moves, calls)
 }

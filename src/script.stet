@@ -7,6 +7,9 @@ import ./staging { Staging, stands }
 // one might not fit an Int.
 pub const max_length = 27
 
+// Each cue may need a letter of its own for its mark.
+pub const max_cues = 26
+
 // A performer and a beat, before the mark is known.
 pub data Call { role: Role, beat: Size }
 
@@ -22,7 +25,7 @@ pub type Script {
   pub readonly cues: List<Cue>,
   pub readonly performance: List<Move>,
 }
-  claim @performance.size <= max_length
+  claim @performance.size <= max_length and @cues.size <= max_cues
   // Every script can be won.
   claim every cue in @cues { cue.beat >= 1 and meets(@staging, @performance, cue) }
 
@@ -42,8 +45,8 @@ pub fn Script.from_performance(
   take performance: List<Move>,
   calls: [Call],
 ) -> Script {
-  proved require performance.size <= max_length
-  require performance.size <= max_length
+  proved require performance.size <= max_length and calls.size <= max_cues
+  require performance.size <= max_length and calls.size <= max_cues
   require calls.all(call => 1 <= call.beat <= performance.size)
 
   claim result.staging == staging and result.performance == performance
