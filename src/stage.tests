@@ -30,3 +30,11 @@ test "the shadow may start apart from the actor" {
 test "a plan needs an actor, and only known symbols" {
   expect Stage.from_plan(each("", "..&", "@?")) is none
 }
+
+test "a plan with uneven rows is refused" {
+  expect Stage.from_plan(each("@.\n....", "....\n@.", "\n@.")) is none
+}
+
+test "a plan that has a performer twice is refused" {
+  expect Stage.from_plan(each("@.@", "@&\n.&")) is none
+}
