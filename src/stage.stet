@@ -45,6 +45,7 @@ pub fn Spot.toward(self, move: Move) -> Spot {
 
 pub type Stage { pub readonly rows: List<List<Tile>>, actor_start: Spot, shadow_start: Spot }
   claim tile_at(@rows, @actor_start) == :floor and tile_at(@rows, @shadow_start) == :floor
+  claim every tiles in @rows { tiles.size == @rows[0].size }
 
 fn tile_at(rows: [List<Tile>], spot: Spot) -> Tile? { (try rows.get(spot.row)).get(spot.column) }
 

@@ -38,3 +38,32 @@ test "a plan with uneven rows is refused" {
 test "a plan that has a performer twice is refused" {
   expect Stage.from_plan(each("@.@", "@&\n.&")) is none
 }
+
+table Sign  | text: Str | tile: Tile {
+  floor     | "."       | :floor
+  furniture | "#"       | :furniture
+  light     | ":"       | :light
+  actor     | "@"       | :floor
+  shadow    | "&"       | :floor
+}
+
+// These are small, so that many of the plans are valid.
+type Row = List<Sign> where it.size <= 3
+type Plan = List<Row> where it.size <= 3
+
+test "a plan is read whole, if it's a rectangle with one actor and at most one shadow" (
+  plan: Plan,
+) {
+  found = Stage.from_plan(plan.map(row => row.map(sign => sign.text).join("") + "\n").join(""))
+  actors = plan.sum(row => row.count(sign => sign is :actor))
+  shadows = plan.sum(row => row.count(sign => sign is :shadow))
+  is_rectangle = plan.all(row => row.size == plan[0].size)
+  expect (found is not none) == (is_rectangle and actors == 1 and shadows <= 1)
+
+  stage = found else return
+  expect stage.rows == plan.map(row => row.map(sign => sign.tile))
+  actor = stage.start(:actor)
+  shadow = stage.start(:shadow)
+  expect plan[actor.row][actor.column] == :actor
+  expect plan[shadow.row][shadow.column] == if shadows == 1 { :shadow } else { :actor }
+}
