@@ -49,8 +49,9 @@ pub type Stage { pub readonly rows: List<List<Tile>>, actor_start: Spot, shadow_
 
 fn tile_at(rows: [List<Tile>], spot: Spot) -> Tile? { (try rows.get(spot.row)).get(spot.column) }
 
-// Returns none unless both performers start on bare floor.
+// Returns none unless the rows are of one length, and both performers start on bare floor.
 pub fn Stage.of(take rows: List<List<Tile>>, actor_start: Spot, shadow_start: Spot) -> Stage? {
+  if rows.any(tiles => tiles.size != rows[0].size) { return none }
   if tile_at(rows, actor_start) != :floor or tile_at(rows, shadow_start) != :floor { return none }
   Stage { rows, actor_start, shadow_start }
 }
@@ -58,6 +59,8 @@ pub fn Stage.of(take rows: List<List<Tile>>, actor_start: Spot, shadow_start: Sp
 // Reads a plan that has a line for each row. `.` is floor, `#` is furniture and `:` is light. The
 // actor starts at `@` and the shadow at `&`, or with the actor if there's no `&`.
 pub fn Stage.from_plan(plan: Str) -> Stage? {
+  if plan.count("@") > 1 or plan.count("&") > 1 { return none }
+
   var rows = List<List<Tile>>(), actor: Spot? = none, shadow: Spot? = none
   for row, line in plan.lines() {
     var tiles = List<Tile>()
