@@ -44,6 +44,13 @@ fn command_in(words: [Str]) -> Command {
 
   claim if succeeds and result is :moves(moves) { moves_in(words) == moves }
 
+  // Nobody loses their moves without asking to, by name.
+  claim if succeeds and result is :rewind(_) { words is ["rewind" | "z"] | ["rewind" | "z", _] }
+  claim if succeeds and result is :scene(_) { words is ["scene", _] }
+  claim (succeeds and result is :restart) == (words is ["restart"])
+  claim (succeeds and result is :next) == (words is ["next" | "n"])
+  claim (succeeds and result is :quit) == (words is ["quit" | "q"])
+
   match words {
     [] | ["look"] => :look
     ["rewind" | "z"] => :rewind(1)
@@ -73,6 +80,15 @@ fn positive(word: Str) -> Positive? {
 
 // A word is a move's name, or a run of letters.
 fn moves_in_word(word: Str) -> List<Move>? {
+  spec typed = word.chars.remaining()
+  spec is_name = word is "up" | "down" | "left" | "right" | "pause"
+  spec is_letters = typed.all(letter => letter is '.' | 'u' | 'd' | 'l' | 'r')
+  claim (result is not none) == (is_name or is_letters)
+  claim if is_name { result is some([move]) and move.name == word }
+  claim if is_letters {
+    result is some(found) and found.map(move => move.letter) == typed
+  }
+
   if Move.from_name(word) is some(move) { [move].list() } else { Move.from_letters(word) }
 }
 
