@@ -51,6 +51,12 @@ fn tile_at(rows: [List<Tile>], spot: Spot) -> Tile? { (try rows.get(spot.row)).g
 
 // Returns none unless the rows are of one length, and both performers start on bare floor.
 pub fn Stage.of(take rows: List<List<Tile>>, actor_start: Spot, shadow_start: Spot) -> Stage? {
+  claim if result is some(stage) {
+    stage.rows == rows
+      and stage.start(:actor) == actor_start
+      and stage.start(:shadow) == shadow_start
+  }
+
   if rows.any(tiles => tiles.size != rows[0].size) { return none }
   if tile_at(rows, actor_start) != :floor or tile_at(rows, shadow_start) != :floor { return none }
   Stage { rows, actor_start, shadow_start }
@@ -92,7 +98,15 @@ pub fn Stage.start(self, role: Role) -> Spot {
 }
 
 // Returns none for a spot that's off the stage.
-pub fn Stage.tile(self, spot: Spot) -> Tile? { tile_at(@rows, spot) }
+pub fn Stage.tile(self, spot: Spot) -> Tile? {
+  claim if 0 <= spot.row < @rows.size and 0 <= spot.column < @rows[0].size {
+    result == @rows[spot.row][spot.column]
+  } else {
+    result is none
+  }
+
+  tile_at(@rows, spot)
+}
 
 table can_stand(role: Role, tile: Tile) -> Bool {
   :actor  | :furniture => false
