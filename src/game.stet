@@ -5,7 +5,7 @@ import ./narrator
 import ./play { Scene }
 import ./prompter
 import ./rehearsal { Rehearsal }
-import ./script { is_winnable }
+import ./script { Script, is_winnable, wins }
 import ./stage { Move }
 import ./view
 
@@ -91,6 +91,10 @@ pub fn Game.respond(edit self, line: Str) -> Reply {
   claim if command.parse(line) fails _ { self == old self and result is :say(_) }
   claim if command.parse(line) returns :hint and @rehearsal.status() is not :won {
     result is :say([words]) and is_true_hint(@rehearsal, words)
+  }
+
+  claim if command.parse(line) returns :answer {
+    result is :say([words]) and is_true_answer(@rehearsal.script, words)
   }
 
   order = command.parse(line) catch mistake { return :say(lines_of(mistake.message)) }
@@ -193,8 +197,20 @@ fn Game.hint(self) -> Text {
   "The prompter whispers: this can still be won. Try {advice.performance[advice.kept].name}."
 }
 
+// An answer spells out moves that win.
+spec fn is_true_answer(script: Script, words: Str) -> Bool {
+  any moves: List<Move> {
+    wins(script, moves)
+      and words.chars.remaining()
+        == "From the top of the scene, the first cast played: ".chars.remaining()
+          + moves.map(move => move.letter)
+  }
+}
+
 fn Game.answer(self) -> Text {
-  letters = @rehearsal.script.performance.map(move => "{move.letter}").join("")
+  claim is_true_answer(@rehearsal.script, result)
+
+  letters = Text.from_chars(@rehearsal.script.performance.map(move => move.letter))
   "From the top of the scene, the first cast played: {letters}"
 }
 
