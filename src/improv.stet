@@ -61,14 +61,34 @@ fn audition(edit rng: Rng, delay: Size) -> Script {
   )
 }
 
+// Whether these rows make a whole stage, with bare floor at this spot.
+spec fn has_room(rows: [List<Tile>], spot: Spot) -> Bool {
+  rows.size == height
+    and rows.all(tiles => tiles.size == width)
+    and rows.get(spot.row)?.get(spot.column) == :floor
+}
+
 fn random_stage(edit rng: Rng) -> Stage {
   var spots = List.filled_by(height * width, at => Spot { row: at / width, column: at % width })
+  prove spots.all_distinct(spot => spot)
   rng.shuffle(edit spots)
+  prove spots.all_distinct(spot => spot)
+  prove every spot in spots { 0 <= spot.row < height and 0 <= spot.column < width }
 
   // The performers get the first two spots, and the scenery gets the next ten.
   var rows = List.filled(height, List.filled(width, Tile.floor))
-  for spot in spots[2..7] { rows[spot.row][spot.column] = :furniture }
-  for spot in spots[7..12] { rows[spot.row][spot.column] = :light }
+  for spot in spots[2..7] {
+    invariant has_room(rows, spots[0]) and has_room(rows, spots[1])
+
+    rows[spot.row][spot.column] = :furniture
+  }
+
+  for spot in spots[7..12] {
+    invariant has_room(rows, spots[0]) and has_room(rows, spots[1])
+
+    rows[spot.row][spot.column] = :light
+  }
+
   Stage.of(rows, spots[0], spots[1]) else panic("scenery was put on a performer")
 }
 

@@ -14,6 +14,9 @@ fn say(lines: [Text]) {
 }
 
 fn main() -> u8 {
+  // Only the prompter's search recurses, one call deeper for each beat.
+  claim never panics except ["deep recursion"]
+
   _ = cli.read<Options>("shadow") catch e { return cli.report(e) }
   var session = Game(1)
   say(session.welcome())

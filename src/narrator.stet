@@ -21,7 +21,7 @@ pub fn events(rehearsal: Rehearsal) -> List<Text> {
 fn block(rehearsal: Rehearsal, role: Role) -> Text? {
   staging = rehearsal.script.staging
   if not staging.was_blocked(role, rehearsal.moves) { return none }
-  move = try staging.tried(role, rehearsal.moves).last()
+  move = staging.tried(role, rehearsal.moves).last() else panic("only a move can be blocked")
   obstacle = match staging.stage.tile(rehearsal.position(role).toward(move)) {
     none => "the edge"
     some(:furniture) => "furniture"
@@ -33,6 +33,8 @@ fn block(rehearsal: Rehearsal, role: Role) -> Text? {
 }
 
 fn outcome(rehearsal: Rehearsal, cue: Cue) -> Text {
+  proved require rehearsal.script.cues.has(cue)
+
   verb = if rehearsal.has_missed(cue) { "MISSED" } else { "hit" }
   "{subject(cue.role)} {verb} mark {cue_letter(rehearsal.script, cue)}"
 }

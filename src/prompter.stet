@@ -131,7 +131,15 @@ pub fn tangle(script: Script) -> Int {
 }
 
 fn count_ways(script: Script, take cues: List<Cue>) -> Int {
+  claim if cues == script.cues { result > 0 }
+
   var search = Search(script, cues)
+  prove if search.puzzle.cues == script.cues {
+    exact_ways(search.puzzle, search.puzzle.start()) > 0
+  } by {
+    a_win_is_counted(script, search.puzzle, script.performance, 0)
+  }
+
   search.ways(search.puzzle.start())
 }
 

@@ -27,6 +27,8 @@ pub proof fn a_letter_names_one_square(script: Script, one: Spot, other: Spot) {
 }
 
 pub fn cue_letter(script: Script, cue: Cue) -> Char {
+  proved require script.cues.has(cue)
+
   mark_letter(script, cue.mark) else panic("the cue is from another script")
 }
 
@@ -77,6 +79,8 @@ fn square(rehearsal: Rehearsal, spot: Spot, tile: Tile) -> [Char; 3] {
 }
 
 fn stage_lines(rehearsal: Rehearsal) -> List<Text> {
+  claim result.size > 0
+
   var lines = List<Text>()
   for row, tiles in rehearsal.script.staging.stage.rows {
     squares = List.filled_by(tiles.size, column => {
@@ -115,6 +119,8 @@ fn outcome(rehearsal: Rehearsal, cue: Cue) -> Text {
 }
 
 fn side_by_side(left: [Text], right: [Text]) -> List<Text> {
+  require left.size > 0
+
   List.filled_by(max(left.size, right.size), row => {
     start: Str = if row < left.size { left[row] } else { "" }
     if row < right.size { "{start.pad_end(left[0].size)}  {right[row]}" } else { "{start}" }
