@@ -72,6 +72,8 @@ fn random_stage(edit rng: Rng) -> Stage {
   var spots = List.filled_by(height * width, at => Spot { row: at / width, column: at % width })
   prove spots.all_distinct(spot => spot)
   rng.shuffle(edit spots)
+
+  // The shuffled spots are still different squares of the stage.
   prove spots.all_distinct(spot => spot)
   prove every spot in spots { 0 <= spot.row < height and 0 <= spot.column < width }
 

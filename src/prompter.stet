@@ -83,7 +83,6 @@ fn Search.ways(edit self, state: State) -> Int {
   proof the_count_fits(@puzzle, state)
   var total = 0
   for index, move in Move.all {
-    invariant @puzzle == old @puzzle
     invariant total
       == Move.all[..index].sum(each => exact_ways(@puzzle, @puzzle.after(state, each)))
 
