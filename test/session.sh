@@ -34,6 +34,12 @@ test "$(grep -c '^Curtain!' out)" = 200
 sum=$(grep -E '^(==|\+|\||Waiting|From the top)' answers | cksum)
 test "$sum" = '3442252629 97389' || { echo "the scenes have changed: $sum"; exit 1; }
 
+# Hundreds of nexts in a row, which a generated session is too short for, lead to the right scene.
+{ yes next | head -299; echo answer; } | "$PROGRAM" | sed -n '/^== Scene 300:/,$p' > walked
+printf 'scene 300\nanswer\n' | "$PROGRAM" | sed -n '/^== Scene 300:/,$p' > chosen
+test -s walked
+cmp walked chosen
+
 # Neither bytes that aren't text nor ten million moves on a line upset it.
 { printf '\377\000\n'; head -c 10000000 /dev/zero | tr '\0' r; echo; } | "$PROGRAM" > out
 grep -q "That's not in the script" out
@@ -44,3 +50,9 @@ code=0
 "$PROGRAM" < . > out 2> errors || code=$?
 test "$code" = 2
 grep -q '^shadow: ' errors
+
+# Output that can't be written isn't passed off as a success.
+code=0
+"$PROGRAM" < /dev/null > /dev/full 2> errors || code=$?
+test "$code" = 101
+grep -q 'standard output' errors
