@@ -1,10 +1,15 @@
 import ./rehearsal { Rehearsal }
 import ./script { Call, Script }
-import ./stage { Move, Stage }
-import ./staging { Staging }
+import ./stage { Move, Spot, Stage }
+import ./staging { Lamp, Staging }
 
-pub fn staging_of(plan: Str, delay: Size) -> Staging {
-  Staging { stage: Stage.from_plan(plan) else panic("the plan is invalid"), delay }
+pub fn staging_of(plan: Str, delay: Size, lamps: List<Lamp> = []) -> Staging {
+  Staging { stage: Stage.from_plan(plan) else panic("the plan is invalid"), delay, lamps }
+}
+
+// Each square is a row and a column.
+pub fn lamp_of(squares: [(Int, Int)], beats: List<Int>) -> Lamp {
+  Lamp { squares: squares.map(((row, column)) => Spot { row, column }), beats }
 }
 
 pub fn moves_of(letters: Str) -> List<Move> {

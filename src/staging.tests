@@ -1,4 +1,4 @@
-import ./helpers { moves_of, staging_of }
+import ./helpers { lamp_of, moves_of, staging_of }
 
 // Returns a performer's column after each beat.
 fn columns(plan: Str, delay: Size, role: Role, letters: Str) -> List<Int> {
@@ -36,10 +36,42 @@ test "the waiting moves are the latest ones, oldest first" {
   expect staging.waiting(moves_of("ud.lr")) == moves_of(".lr")
 }
 
+// Returns the shadow's column after each beat, with a `!` if it was blocked. It's one beat late, in
+// a corridor whose third and fourth squares have a lamp.
+fn under_lamp(beats: List<Int>, letters: Str) -> Text {
+  staging = staging_of("@....", 1, [lamp_of([(0, 2), (0, 3)], beats)])
+  moves = moves_of(letters)
+  List
+    .filled_by(moves.size, index => {
+      so_far = moves[..index + 1]
+      sign = if staging.was_blocked(:shadow, so_far) { "!" } else { "" }
+      "{staging.position(:shadow, so_far).column}{sign}"
+    })
+    .join(" ")
+}
+
+test "a lamp stops the shadow only if it's lit on the beat when the shadow tries the step" {
+  expect under_lamp([], "rrrr.") == "0 1 2 3 4"
+  expect under_lamp([2], "rrrr.") == "0 1 2 3 4"
+  expect under_lamp([3], "rrrr.") == "0 1 1! 2 3"
+}
+
+test "a lit lamp holds the shadow, and its step is used up" {
+  expect under_lamp([4], "rr{each("u", "d", "l", "r")}..") == "0 1 2 2! 2"
+  expect under_lamp([4, 5], "rrlll.") == "0 1 2 2! 2! 1"
+}
+
+test "a pause in a lit lamp isn't blocked" { expect under_lamp([4], "rr.r.") == "0 1 2 2 3" }
+
+test "no lamp stops or holds the actor" {
+  staging = staging_of("@..", 1, [lamp_of([(0, 1)], [1, 2])])
+  expect staging.position(:actor, moves_of("rr")).column == 2
+}
+
 table Cell | symbol: Str {
   floor    | "."
   chair    | "#"
-  lamp     | ":"
+  light    | ":"
 }
 
 type Delay = Int where 0 <= it <= 5
