@@ -1,5 +1,5 @@
 import ./rehearsal { Rehearsal }
-import ./script { Call, Script }
+import ./script { Call, Script, lamps_fit }
 import ./stage { Move, Spot, Stage }
 import ./staging { Lamp, Staging }
 
@@ -25,6 +25,23 @@ pub fn corridor() -> Script {
     Call { role: :shadow, beat: 3 },
     Call { role: :actor, beat: 4 },
   ])
+}
+
+// The shadow has to cross a lamp that's lit on beats 2 and 4.
+pub fn crossing() -> Script {
+  staging = staging_of("@..", 1, [lamp_of([(0, 1)], [2, 4])])
+  Script.from_performance(staging, moves_of(".r.r."), [Call { role: :shadow, beat: 5 }])
+}
+
+// Turns a switch for each beat, from beat 1, into the beats on which a lamp is lit.
+pub fn beats_of(switches: [Bool]) -> List<Int> {
+  List.filled_by(switches.size, index => Int(index + 1)).filter(beat => switches[beat - 1])
+}
+
+// Makes a script from generated parts, leaving out any cue whose mark would be under a lamp.
+pub fn script_around_lamps(staging: Staging, performance: [Move], calls: [Call]) -> Script {
+  allowed = calls.filter(call => lamps_fit(staging, performance, [call]))
+  Script.from_performance(staging, performance, allowed)
 }
 
 pub fn rehearsed(script: Script, letters: Str) -> Rehearsal {

@@ -2,6 +2,7 @@
 //
 // Where the shadow will be on beat b is settled by the first b - delay moves. So the search moves
 // both performers at once and brings the shadow's cues forward, and needs no queue in its state.
+// The shadow still meets the lamps as they'll be on the beat when it really tries the move.
 import ./rehearsal { Rehearsal }
 import ./script { Cue, Script, is_winnable, max_length, meets, wins }
 import ./stage { Move, Spot }
@@ -26,10 +27,11 @@ fn Puzzle.after(self, state: State, move: Move) -> State {
   claim never panics
   claim is_possible(self, result) and result.made == state.made + 1
 
+  made = state.made + 1
   State {
-    made: state.made + 1,
-    actor: @staging.stage.step(:actor, state.actor, move),
-    shadow: @staging.stage.step(:shadow, state.shadow, move),
+    made,
+    actor: @staging.step(:actor, state.actor, move, made),
+    shadow: @staging.step(:shadow, state.shadow, move, made + @staging.delay),
   }
 }
 

@@ -1,8 +1,11 @@
 import sim
 import tasks
-import ./helpers { corridor, moves_of, rehearsed, staging_of }
+import ./helpers {
+  beats_of, corridor, crossing, lamp_of, moves_of, rehearsed, script_around_lamps, staging_of,
+}
 import ./script { Call }
 import ./stage { Role }
+import ./staging { Lamp }
 
 test "good moves are kept, and finished" {
   expect advise(rehearsed(corridor(), "rr")) == Advice { kept: 2, performance: moves_of("rrll") }
@@ -44,6 +47,46 @@ test "advice goes back no further than trying everything would" (
   kept = advise(rehearsal).kept
   while not can_win(rehearsal) { rehearsal.rewind_to(rehearsal.beat() - 1) }
   expect kept == rehearsal.beat()
+}
+
+test "advice waits for a lamp to go out" {
+  expect advise(rehearsed(crossing(), "r.")).kept == 1
+  expect advise(rehearsed(crossing(), ".rr.")).kept == 3
+  expect advise(rehearsed(crossing(), "")).performance == moves_of(".r.r.")
+}
+
+// A script with two lamps, which is short enough to play in every way.
+data Skit {
+  delay: Delay,
+  switches: [[Bool; 5]; 2],
+  performance: [Move; 5],
+  calls: [(Role, Beat); 3],
+}
+
+fn Skit.script(self) -> Script {
+  lamps: List<Lamp> = [
+    lamp_of([(1, 1)], beats_of(@switches[0])),
+    lamp_of([(0, 2), (1, 3)], beats_of(@switches[1])),
+  ]
+  script_around_lamps(
+    staging_of("@#..\n..&.\n.:..", @delay, lamps),
+    @performance,
+    @calls.map(((role, beat)) => Call { role, beat }),
+  )
+}
+
+test "with lamps too, advice wins, and goes back no further than it must" (
+  skit: Skit,
+  moves: List<Move>,
+) {
+  var rehearsal = Rehearsal(skit.script())
+  for move in moves { _ = rehearsal.play(move) }
+
+  advice = advise(rehearsal)
+  while not can_win(rehearsal) { rehearsal.rewind_to(rehearsal.beat() - 1) }
+  expect advice.kept == rehearsal.beat()
+  for move in advice.performance[advice.kept..] { expect rehearsal.play(move) }
+  expect rehearsal.status() == :won
 }
 
 fn standing_still(length: Size) -> Script {

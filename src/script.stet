@@ -10,6 +10,9 @@ pub const max_length = 27
 // Each cue may need a letter of its own for its mark.
 pub const max_cues = 26
 
+// A lamp's number has to fit in the middle of a square.
+pub const max_lamps = 9
+
 // A performer and a beat, before the mark is known.
 pub data Call { role: Role, beat: Size }
 
@@ -20,6 +23,19 @@ pub spec fn meets(staging: Staging, moves: [Move], cue: Cue) -> Bool {
   cue.beat <= moves.size and stands(staging, cue.role, moves[..cue.beat]) == cue.mark
 }
 
+// Whether each lamp has squares to itself, on bare floor where nobody starts or has a mark.
+spec fn has_room_for_lamps(staging: Staging, cues: [Cue]) -> Bool {
+  every lamp in staging.lamps {
+    lamp.squares.size > 0 and every spot in lamp.squares {
+      staging.stage.tile(spot) == :floor
+        and spot != staging.stage.start(:actor)
+        and spot != staging.stage.start(:shadow)
+        and staging.lamps.count(other => other.squares.has(spot)) == 1
+        and every cue in cues { cue.mark != spot }
+    }
+  }
+}
+
 pub type Script {
   pub readonly staging: Staging,
   pub readonly cues: List<Cue>,
@@ -28,6 +44,9 @@ pub type Script {
   claim @performance.size <= max_length and @cues.size <= max_cues
   // Every script can be won.
   claim every cue in @cues { cue.beat >= 1 and meets(@staging, @performance, cue) }
+  claim @staging.lamps.size <= max_lamps and has_room_for_lamps(@staging, @cues)
+  // Every lamp is dark at the top of the scene.
+  claim every lamp in @staging.lamps { not lamp.beats.has(0) }
 
 // Whether these moves last until the curtain, and meet every cue.
 pub spec fn wins(script: Script, moves: [Move]) -> Bool {
@@ -40,6 +59,23 @@ pub spec fn is_winnable(script: Script, moves: [Move]) -> Bool {
   any whole: List<Move> { wins(script, whole) and moves.is_prefix_of(whole) }
 }
 
+// Whether the lamps would be in order, in a script made from this performance.
+pub fn lamps_fit(staging: Staging, performance: [Move], calls: [Call]) -> Bool {
+  require calls.all(call => call.beat <= performance.size)
+
+  claim if staging.lamps.is_empty() { result }
+
+  staging.lamps.size <= max_lamps and staging.lamps.all(lamp => {
+    lamp.beats.all(beat => 1 <= beat <= performance.size)
+      and not lamp.squares.is_empty()
+      and lamp.squares.all(spot => {
+        staging.stage.is_bare(spot)
+          and staging.lamps.count(other => other.squares.has(spot)) == 1
+          and calls.all(call => staging.position(call.role, performance[..call.beat]) != spot)
+      })
+  })
+}
+
 pub fn Script.from_performance(
   take staging: Staging,
   take performance: List<Move>,
@@ -48,6 +84,7 @@ pub fn Script.from_performance(
   proved require performance.size <= max_length and calls.size <= max_cues
   require performance.size <= max_length and calls.size <= max_cues
   require calls.all(call => 1 <= call.beat <= performance.size)
+  require lamps_fit(staging, performance, calls)
 
   claim result.staging == staging and result.performance == performance
   claim result.cues.size == calls.size

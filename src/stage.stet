@@ -108,6 +108,11 @@ pub fn Stage.tile(self, spot: Spot) -> Tile? {
   tile_at(@rows, spot)
 }
 
+// Whether this is a square of floor where nobody starts.
+pub fn Stage.is_bare(self, spot: Spot) -> Bool {
+  @tile(spot) == :floor and spot != @start(:actor) and spot != @start(:shadow)
+}
+
 table can_stand(role: Role, tile: Tile) -> Bool {
   :actor  | :furniture => false
   :shadow | :light     => false
