@@ -1,19 +1,31 @@
 // A plain version of the rules, with a real queue of moves, to judge what's drawn and said. It
 // shares none of the game's code for moving, blocking or delaying.
-import ./helpers { staging_of }
+import ./helpers { beats_of, lamp_of, script_around_lamps, staging_of }
 import ./play
 import ./rehearsal { Rehearsal }
 import ./script { Call, Cue, Script }
 import ./stage { Move, Role, Spot }
+import ./staging { Lamp }
 
-pub data Attempt { move: Move, obstacle: Text? }
+pub data Attempt { move: Move, obstacle: Text?, is_held: Bool = false }
 
 // `attempts` has an entry for each beat so far, which is none until the shadow's first move.
 pub data Walker { spot: Spot, attempts: List<Attempt?> = [] }
 
-pub data Model { walkers: [Walker; 2], queue: List<Move> = [], beat: Int = 0 }
+// `lit` has each square that's in lamplight now, with its lamp's number.
+pub data Model {
+  walkers: [Walker; 2],
+  queue: List<Move> = [],
+  beat: Int = 0,
+  lit: Map<Spot, Int> = Map(),
+}
 
-fn Walker.attempt(edit self, script: Script, role: Role, move: Move) {
+fn Walker.attempt(edit self, script: Script, role: Role, move: Move, lit: Map<Spot, Int>) {
+  if role is :shadow and move is not :pause and lit.get(@spot) is some(number) {
+    @attempts.push(Attempt { move, obstacle: "lamp {number}", is_held: true })
+    return
+  }
+
   var target = @spot
   match move {
     :pause => {}
@@ -27,6 +39,8 @@ fn Walker.attempt(edit self, script: Script, role: Role, move: Move) {
     none => "the edge"
     some(:furniture) if role is :actor => "furniture"
     some(:light) if role is :shadow => "light"
+    _ if role is :shadow and move is not :pause and lit.get(target) is some(number) =>
+      "lamp {number}"
     else => none
   }
 
@@ -36,11 +50,18 @@ fn Walker.attempt(edit self, script: Script, role: Role, move: Move) {
 
 fn Model.play(edit self, script: Script, move: Move) {
   @beat += 1
-  @walkers[Int(Role.actor)].attempt(script, :actor, move)
+  @lit = Map()
+  for index, lamp in script.staging.lamps {
+    if lamp.beats.has(@beat) {
+      for spot in lamp.squares { @lit[spot] = index + 1 }
+    }
+  }
+
+  @walkers[Int(Role.actor)].attempt(script, :actor, move, @lit)
   @queue.push(move)
   edit shadow = @walkers[Int(Role.shadow)]
   if @queue.size > script.staging.delay {
-    shadow.attempt(script, :shadow, @queue.remove(0))
+    shadow.attempt(script, :shadow, @queue.remove(0), @lit)
   } else {
     shadow.attempts.push(none)
   }
@@ -95,12 +116,29 @@ pub data Sketch {
   strays: [Move; 12],
 }
 
+fn Sketch.signs(self) -> Text { @scenery.map(index => "{".#:"[index..index + 1]}").join("") }
+
 pub fn Sketch.compare(self, compare: fn(Rehearsal, Model)) {
-  signs = @scenery.map(index => "{".#:"[index..index + 1]}").join("")
-  script = Script.from_performance(
-    staging_of("{signs[..4]}\n{signs[4..5]}@{signs[5..7]}\n{signs[7..]}&", @delay),
-    @performance.list(),
-    @calls.map(((role, beat)) => Call { role, beat }),
-  )
+  signs = @signs()
+  @compare_on("{signs[..4]}\n{signs[4..5]}@{signs[5..7]}\n{signs[7..]}&", [], compare)
+}
+
+fn Sketch.compare_on(self, plan: Str, lamps: List<Lamp>, compare: fn(Rehearsal, Model)) {
+  calls = @calls.map(((role, beat)) => Call { role, beat })
+  script = script_around_lamps(staging_of(plan, @delay, lamps), @performance, calls)
   compare_beats(script, script.performance[..@followed - 1] + @strays.list(), compare)
+}
+
+// The same with three lamps, which are next to each other, to the scenery and to the edge.
+pub data LampSketch { sketch: Sketch, switches: [[Bool; 12]; 3] }
+
+pub fn LampSketch.compare(self, compare: fn(Rehearsal, Model)) {
+  lamps: List<Lamp> = [
+    lamp_of([(2, 2), (1, 2)], beats_of(@switches[0])),
+    lamp_of([(1, 3)], beats_of(@switches[1])),
+    lamp_of([(2, 1), (0, 1)], beats_of(@switches[2])),
+  ]
+  signs = @sketch.signs()
+  plan = "{signs[..1]}.{signs[1..3]}\n{signs[3..4]}@..\n{signs[4..5]}..&"
+  @sketch.compare_on(plan, lamps, compare)
 }

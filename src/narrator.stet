@@ -1,7 +1,7 @@
 // Tells the player what happened on a beat, and how things stand.
 import ./rehearsal { Rehearsal }
 import ./script { Cue }
-import ./stage { Role }
+import ./stage { Role, Spot }
 import ./view { cue_letter }
 
 table subject(role: Role) -> Str {
@@ -22,14 +22,25 @@ fn block(rehearsal: Rehearsal, role: Role) -> Text? {
   staging = rehearsal.script.staging
   if not staging.was_blocked(role, rehearsal.moves) { return none }
   move = staging.tried(role, rehearsal.moves).last() else panic("only a move can be blocked")
-  obstacle = match staging.stage.tile(rehearsal.position(role).toward(move)) {
+  spot = rehearsal.position(role)
+  if role is :shadow and lit_lamp_name(rehearsal, spot) is some(lamp) {
+    return "{lamp} held {subject(role)}"
+  }
+
+  target = spot.toward(move)
+  obstacle: Text = match staging.stage.tile(target) {
     none => "the edge"
     some(:furniture) => "furniture"
     some(:light) => "light"
-    some(:floor) => panic("bare floor stops nobody")
+    some(:floor) => lit_lamp_name(rehearsal, target) else panic("bare floor stops nobody")
   }
 
   "{obstacle} stopped {subject(role)} going {move.name}"
+}
+
+fn lit_lamp_name(rehearsal: Rehearsal, spot: Spot) -> Text? {
+  index = try rehearsal.script.staging.lit_lamp(spot, rehearsal.beat())
+  "lamp {index + 1}"
 }
 
 fn outcome(rehearsal: Rehearsal, cue: Cue) -> Text {

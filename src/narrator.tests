@@ -1,5 +1,5 @@
-import ./helpers { corridor, rehearsed }
-import ./model { Model, Sketch, compare_written_scenes, letter_at }
+import ./helpers { corridor, crossing, rehearsed }
+import ./model { LampSketch, Model, Sketch, compare_written_scenes, letter_at }
 import ./prompter
 import ./script { Script }
 
@@ -12,6 +12,17 @@ test "a block says what was in the way" {
     "Beat 3: light stopped your shadow going right.",
     "Beat 3: your shadow hit mark B.",
   ]
+}
+
+test "a lamp stops a step into it, and a held step names nothing else" {
+  expect events(rehearsed(crossing(), "r.")) == ["Beat 2: lamp 1 stopped your shadow going right."]
+  expect events(rehearsed(crossing(), ".r{each("r", "u")}."))
+    == ["Beat 4: lamp 1 held your shadow."]
+  expect events(rehearsed(crossing(), ".r..")).is_empty()
+}
+
+test "an actor who's stopped in lamplight isn't said to be held" {
+  expect events(rehearsed(crossing(), ".r.u")) == ["Beat 4: the edge stopped you going up."]
 }
 
 test "a missed cue holds the show" {
@@ -32,6 +43,10 @@ test "the narrator tells the truth on every beat of the written scenes" {
 }
 
 test "the narrator tells the truth on every beat of a generated script" (sketch: Sketch) {
+  sketch.compare(expect_true_story)
+}
+
+test "the narrator tells the truth on every beat under generated lamps" (sketch: LampSketch) {
   sketch.compare(expect_true_story)
 }
 
@@ -65,7 +80,13 @@ fn true_events(script: Script, truth: Model) -> List<Text> {
     if truth.beat > 0
         and walker.attempts[truth.beat - 1] is some(made)
         and made.obstacle is some(obstacle) {
-      told.push("Beat {truth.beat}: {obstacle} stopped {names[index]} going {made.move.name}.")
+      deed: Text = if made.is_held {
+        "held your shadow"
+      } else {
+        "stopped {names[index]} going {made.move.name}"
+      }
+
+      told.push("Beat {truth.beat}: {obstacle} {deed}.")
     }
   }
 

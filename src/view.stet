@@ -2,7 +2,7 @@
 import ./rehearsal { Rehearsal }
 import ./script { Cue, Script, meets }
 import ./stage { Role, Spot, Tile }
-import ./staging { stands, went_nowhere }
+import ./staging { Lamp, is_lamplit, stands, went_nowhere }
 
 // The stage with the cues beside it, then the beats, then the moves that are waiting.
 pub fn draw(rehearsal: Rehearsal) -> List<Text> {
@@ -48,8 +48,16 @@ table texture(tile: Tile) -> [Char; 3] {
   :light     => [':', ':', ':']
 }
 
-// A performer stands in the middle of a square, or to one side if it's shared with a mark or with
-// the other performer.
+// A lamp's number, between colons if it's lit on the latest beat. Returns none if there's no lamp.
+fn lamp_signs(rehearsal: Rehearsal, spot: Spot) -> [Char; 3]? {
+  staging = rehearsal.script.staging
+  index = try staging.lamps.find_where(lamp => lamp.squares.has(spot))
+  side: Char = if staging.lit_lamp(spot, rehearsal.beat()) is none { ' ' } else { ':' }
+  [side, Char(u8('1' + index)), side]
+}
+
+// A performer stands in the middle of a square, or to one side if it's shared with a mark, a lamp
+// or the other performer.
 fn square(rehearsal: Rehearsal, spot: Spot, tile: Tile) -> [Char; 3] {
   claim result.has('@') == (stands(rehearsal.script.staging, :actor, rehearsal.moves) == spot)
   claim result.has('&') == (stands(rehearsal.script.staging, :shadow, rehearsal.moves) == spot)
@@ -59,15 +67,24 @@ fn square(rehearsal: Rehearsal, spot: Spot, tile: Tile) -> [Char; 3] {
     result.all(sign => sign < 'A')
   }
 
-  // However crowded the square is, its furniture or light still shows.
+  // However crowded the square is, its furniture or steady light still shows. Lamplight shows
+  // unless the performers take both sides.
+  spec shows_lamplight = is_lamplit(rehearsal.script.staging, spot, rehearsal.moves.size)
+    and not (result.has('@') and result.has('&'))
   claim if rehearsal.script.staging.stage.tile(spot) == tile {
-    result.has('#') == (tile is :furniture) and result.has(':') == (tile is :light)
+    result.has('#') == (tile is :furniture)
+      and result.has(':') == (tile is :light or shows_lamplight)
   }
 
-  var signs = texture(tile)
+  claim every index, lamp in rehearsal.script.staging.lamps {
+    if lamp.squares.has(spot) { Int(result[1]) == '1' + index }
+  }
+
+  numbered = lamp_signs(rehearsal, spot)
+  var signs = numbered else texture(tile)
   mark = mark_letter(rehearsal.script, spot)
   here = Role.all.filter(role => rehearsal.position(role) == spot)
-  if mark is none and here is [alone] {
+  if mark is none and numbered is none and here is [alone] {
     signs[1] = figure(alone)
   } else {
     if mark is some(letter) { signs[1] = letter }
@@ -139,6 +156,10 @@ fn timeline(rehearsal: Rehearsal) -> List<Text> {
     }
   }
 
+  for index, lamp in script.staging.lamps {
+    lines.push(timeline_row(script, "lamp {index + 1}", beat => lamp_cell(lamp, beat)))
+  }
+
   lines
 }
 
@@ -177,6 +198,10 @@ fn move_cell(rehearsal: Rehearsal, role: Role, beat: Size) -> Text {
 fn mark_cell(script: Script, role: Role, beat: Size) -> Text {
   cue = script.cues.first_where(each => each.role == role and each.beat == beat) else return ""
   " {cue_letter(script, cue)}"
+}
+
+fn lamp_cell(lamp: Lamp, beat: Size) -> Text {
+  if lamp.beats.has(beat) { ":::" } else { "" }
 }
 
 fn waiting_line(rehearsal: Rehearsal) -> Text {

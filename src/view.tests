@@ -1,5 +1,5 @@
-import ./helpers { corridor, moves_of, rehearsed, staging_of }
-import ./model { Model, Sketch, compare_written_scenes, letter_at }
+import ./helpers { corridor, crossing, moves_of, rehearsed, staging_of }
+import ./model { LampSketch, Model, Sketch, compare_written_scenes, letter_at }
 import ./script { Call }
 
 fn drawn_after(script: Script, letters: Str) -> Text { draw(rehearsed(script, letters)).join("\n") }
@@ -50,11 +50,29 @@ test "cues on one square share a letter, and their list may be taller than the s
     """
 }
 
+test "a lamp shows on its square, and in a row of its own" {
+  expect drawn_after(crossing(), ".r") == """
+    +-------------+  beat  5  shadow on A  in 3
+    |  &  @1:  A  |
+    +-------------+
+    beat      1  2  3  4  5
+    you @     .  r  _  _  _
+    shadow &     . (r) _  _
+      mark                A
+    lamp 1      :::   :::
+    Waiting for the shadow (1 beat late): right
+    """
+}
+
 test "the picture is true on every beat of the written scenes" {
   compare_written_scenes(expect_true_picture)
 }
 
 test "the picture is true on every beat of a generated script" (sketch: Sketch) {
+  sketch.compare(expect_true_picture)
+}
+
+test "the picture is true on every beat under generated lamps" (sketch: LampSketch) {
   sketch.compare(expect_true_picture)
 }
 
@@ -80,7 +98,15 @@ fn expect_true_stage(lines: [Text], script: Script, truth: Model) {
       spot = Spot { row, column }
       shown = lines[row + 1][2 + 4 * column..5 + 4 * column]
       expect shown.has('@') == (actor.spot == spot) and shown.has('&') == (shadow.spot == spot)
-      expect shown.has('#') == (tile is :furniture) and shown.has(':') == (tile is :light)
+      if script.staging.lamps.find_where(lamp => lamp.squares.has(spot)) is some(index) {
+        side = if truth.lit.has(spot) { ":" } else { " " }
+        left = if actor.spot == spot { "@" } else { side }
+        right = if shadow.spot == spot { "&" } else { side }
+        expect shown == "{left}{index + 1}{right}"
+      } else {
+        expect shown.has('#') == (tile is :furniture) and shown.has(':') == (tile is :light)
+      }
+
       expect shown.char_list().first_where(sign => sign is 'A'..='Z') == letter_at(script, spot)
     }
   }
@@ -117,6 +143,12 @@ fn expect_true_beats(lines: [Text], script: Script, truth: Model) {
     }
 
     if marks.any(mark => mark != "") { rows.push(("mark", marks)) }
+  }
+
+  for index, lamp in script.staging.lamps {
+    var cells: List<Text> = List.filled(length, "")
+    for beat in lamp.beats { cells[beat - 1] = ":::" }
+    rows.push(("lamp {index + 1}", cells))
   }
 
   expect lines.map(line => read_row(line, length)) == rows
