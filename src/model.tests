@@ -4,8 +4,8 @@ import ./helpers { beats_of, lamp_of, script_around_lamps, staging_of }
 import ./play
 import ./rehearsal { Rehearsal }
 import ./script { Call, Cue, Script }
-import ./stage { Move, Role, Spot }
-import ./staging { Lamp }
+import ./stage { Move, Role, Spot, Stage }
+import ./staging { Lamp, Staging }
 
 pub data Attempt { move: Move, obstacle: Text?, is_held: Bool = false }
 
@@ -20,7 +20,7 @@ pub data Model {
   lit: Map<Spot, Int> = Map(),
 }
 
-fn Walker.attempt(edit self, script: Script, role: Role, move: Move, lit: Map<Spot, Int>) {
+fn Walker.attempt(edit self, stage: Stage, role: Role, move: Move, lit: Map<Spot, Int>) {
   if role is :shadow and move is not :pause and lit.get(@spot) is some(number) {
     @attempts.push(Attempt { move, obstacle: "lamp {number}", is_held: true })
     return
@@ -35,7 +35,7 @@ fn Walker.attempt(edit self, script: Script, role: Role, move: Move, lit: Map<Sp
     :right => target.column += 1
   }
 
-  obstacle: Text? = match script.staging.stage.rows.get(target.row)?.get(target.column) {
+  obstacle: Text? = match stage.rows.get(target.row)?.get(target.column) {
     none => "the edge"
     some(:furniture) if role is :actor => "furniture"
     some(:light) if role is :shadow => "light"
@@ -48,20 +48,20 @@ fn Walker.attempt(edit self, script: Script, role: Role, move: Move, lit: Map<Sp
   @attempts.push(Attempt { move, obstacle })
 }
 
-fn Model.play(edit self, script: Script, move: Move) {
+fn Model.play(edit self, staging: Staging, move: Move) {
   @beat += 1
   @lit = Map()
-  for index, lamp in script.staging.lamps {
+  for index, lamp in staging.lamps {
     if lamp.beats.has(@beat) {
       for spot in lamp.squares { @lit[spot] = index + 1 }
     }
   }
 
-  @walkers[Int(Role.actor)].attempt(script, :actor, move, @lit)
+  @walkers[Int(Role.actor)].attempt(staging.stage, :actor, move, @lit)
   @queue.push(move)
   edit shadow = @walkers[Int(Role.shadow)]
-  if @queue.size > script.staging.delay {
-    shadow.attempt(script, :shadow, @queue.remove(0), @lit)
+  if @queue.size > staging.delay {
+    shadow.attempt(staging.stage, :shadow, @queue.remove(0), @lit)
   } else {
     shadow.attempts.push(none)
   }
@@ -69,6 +69,45 @@ fn Model.play(edit self, script: Script, move: Move) {
 
 pub fn Model.misses(self, cue: Cue) -> Bool {
   cue.beat == @beat and @walkers[Int(cue.role)].spot != cue.mark
+}
+
+// Counts the performances that meet a script's cues under these lamps, using only these moves. It
+// goes a beat at a time, and adds up those that leave the same spots and the same queue.
+pub fn count_wins(script: Script, lamps: List<Lamp>, allowed: [Move] = Move.all) -> Int {
+  staging = Staging { ..script.staging, lamps }
+  var counts = Map<(Spot, Spot, List<Move>), Int>()
+  counts[(staging.stage.start(:actor), staging.stage.start(:shadow), [])] = 1
+  for beat in 0..script.length() {
+    for (actor, shadow, queue), count in replace(edit counts, Map()) {
+      for move in allowed {
+        var model = Model {
+          walkers: [Walker { spot: actor }, Walker { spot: shadow }],
+          queue,
+          beat,
+        }
+
+        model.play(staging, move)
+        if script.cues.any(cue => model.misses(cue)) { continue }
+        counts.get_or_insert(
+          (model.walkers[0].spot, model.walkers[1].spot, model.queue),
+          0,
+        ) += count
+      }
+    }
+  }
+
+  counts.values().sum()
+}
+
+// How many performances win if the lamps stay dark, if they stay lit, and as the script has them.
+pub fn wins_by_lighting(script: Script) -> (Int, Int, Int) {
+  lamps = script.staging.lamps
+  beats = beats_of(List.filled(script.length(), true))
+  (
+    count_wins(script, []),
+    count_wins(script, lamps.map(lamp => Lamp { ..lamp, beats })),
+    count_wins(script, lamps),
+  )
 }
 
 pub fn letter_at(script: Script, spot: Spot) -> Char? {
@@ -88,7 +127,7 @@ fn compare_beats(script: Script, moves: [Move], compare: fn(Rehearsal, Model)) {
   compare(rehearsal, model)
   for move in moves {
     if not rehearsal.play(move) { return }
-    model.play(script, move)
+    model.play(script.staging, move)
     compare(rehearsal, model)
   }
 }

@@ -6,16 +6,23 @@
 import ./rehearsal { Rehearsal }
 import ./script { Cue, Script, is_winnable, max_length, meets, wins }
 import ./stage { Move, Spot }
-import ./staging { Staging, stands }
+import ./staging { Lamp, Staging, stands }
 
 part proofs/prompter
+
+// The most performances that may win a script which depends on timing.
+const max_wins = 1000
 
 // Where each performer is once they've tried the first `made` moves.
 data State { made: Size, actor: Spot, shadow: Spot }
 
-// A script without its performance, and perhaps with only some of its cues.
+// A script without its performance, and perhaps with only some of its cues or with other lighting.
 type Puzzle { staging: Staging, cues: List<Cue>, length: Size }
   claim @length <= max_length
+
+fn Puzzle.of(script: Script) -> Puzzle {
+  Puzzle { staging: script.staging, cues: script.cues, length: script.length() }
+}
 
 fn Puzzle.start(self) -> State {
   State { made: 0, actor: @staging.stage.start(:actor), shadow: @staging.stage.start(:shadow) }
@@ -66,9 +73,7 @@ spec fn exact_ways(puzzle: Puzzle, state: State) -> Int {
 type Search { puzzle: Puzzle, known: Map<State, Int> }
   claim every state, count in @known { count == exact_ways(@puzzle, state) }
 
-fn Search.new(script: Script, take cues: List<Cue>) -> Search {
-  Search { puzzle: Puzzle { staging: script.staging, cues, length: script.length() }, known: Map() }
-}
+fn Search.new(take puzzle: Puzzle) -> Search { Search { puzzle, known: Map() } }
 
 fn Search.ways(edit self, state: State) -> Int {
   proved require is_possible(@puzzle, state)
@@ -134,7 +139,7 @@ pub fn tangle(script: Script) -> Int {
 fn count_ways(script: Script, take cues: List<Cue>) -> Int {
   claim if cues == script.cues { result > 0 }
 
-  var search = Search(script, cues)
+  var search = Search(Puzzle { staging: script.staging, cues, length: script.length() })
   prove if search.puzzle.cues == script.cues {
     exact_ways(search.puzzle, search.puzzle.start()) > 0
   } by {
@@ -142,6 +147,21 @@ fn count_ways(script: Script, take cues: List<Cue>) -> Int {
   }
 
   search.ways(search.puzzle.start())
+}
+
+// Whether the script needs its lamps to change, and few performances win it.
+pub fn depends_on_timing(script: Script) -> Bool {
+  every_beat = List.filled_by(script.length(), index => Int(index + 1))
+  not can_win_if_lit_on(script, [])
+    and not can_win_if_lit_on(script, every_beat)
+    and count_ways(script, script.cues) <= max_wins
+}
+
+// Whether the script's cues could be met if all of its lamps were lit on just these beats.
+fn can_win_if_lit_on(script: Script, beats: [Int]) -> Bool {
+  lamps = script.staging.lamps.map(lamp => Lamp { squares: lamp.squares, beats })
+  var search = Search(Puzzle { ..Puzzle.of(script), staging: Staging { ..script.staging, lamps } })
+  search.ways(search.puzzle.start()) > 0
 }
 
 // A winning performance that begins with the first `kept` of the player's moves.
@@ -161,7 +181,7 @@ pub fn advise(rehearsal: Rehearsal) -> Advice {
   }
 
   script = rehearsal.script
-  var search = Search(script, script.cues)
+  var search = Search(Puzzle.of(script))
   spec puzzle = search.puzzle
   proof a_win_is_counted(script, puzzle, script.performance, 0)
 

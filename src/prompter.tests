@@ -3,9 +3,9 @@ import tasks
 import ./helpers {
   beats_of, corridor, crossing, lamp_of, moves_of, rehearsed, script_around_lamps, staging_of,
 }
+import ./model { wins_by_lighting }
 import ./script { Call }
 import ./stage { Role }
-import ./staging { Lamp }
 
 test "good moves are kept, and finished" {
   expect advise(rehearsed(corridor(), "rr")) == Advice { kept: 2, performance: moves_of("rrll") }
@@ -87,6 +87,33 @@ test "with lamps too, advice wins, and goes back no further than it must" (
   expect advice.kept == rehearsal.beat()
   for move in advice.performance[advice.kept..] { expect rehearsal.play(move) }
   expect rehearsal.status() == :won
+}
+
+test "the search counts the same wins as a real queue does, whatever the lighting" (skit: Skit) {
+  script = skit.script()
+  (dark, lit, scripted) = wins_by_lighting(script)
+  expect can_win_if_lit_on(script, []) == (dark > 0)
+  expect can_win_if_lit_on(script, [1, 2, 3, 4, 5]) == (lit > 0)
+  expect count_ways(script, script.cues) == scripted
+}
+
+// A corridor with a lamp on its second square. The cues are where four steps right leave them both.
+fn dash(beats: List<Int>, letters: Str) -> Script {
+  Script.from_performance(staging_of("@....", 0, [lamp_of([(0, 1)], beats)]), moves_of(letters), [
+    Call { role: :actor, beat: 4 },
+    Call { role: :shadow, beat: 4 },
+  ])
+}
+
+test "a script depends on timing only if its lamps have to be both lit and dark" {
+  expect depends_on_timing(dash([1], "rrrr"))
+  expect not depends_on_timing(dash([4], "rrrr"))
+  expect not depends_on_timing(dash([1, 2, 3, 4], "rrrr"))
+}
+
+test "a script that's won in 625 ways may depend on timing, but not in 3,125" {
+  expect depends_on_timing(dash([1], "rrrr...."))
+  expect not depends_on_timing(dash([1], "rrrr....."))
 }
 
 fn standing_still(length: Size) -> Script {
