@@ -3,14 +3,17 @@
 import random { Rng }
 import ./play { Scene }
 import ./prompter
-import ./script { Call, Script }
+import ./script { Call, Script, lamps_fit }
 import ./stage { Move, Role, Spot, Stage, Tile }
-import ./staging { Staging }
+import ./staging { Lamp, Staging }
 
 const height = 5
 const width = 7
 const auditions = 60
+const callbacks = 4
 const max_delay = 5
+
+const direction = "Improvised. Another cast has just met every one of these cues, so you can too."
 
 const steps: [Move; 4] = [:up, :down, :left, :right]
 
@@ -24,14 +27,33 @@ const troubles: List<Text> = [
 
 pub fn scene(number: Int) -> Scene {
   var rng = random.new(number)
-  title = "The {pick(edit rng, characters)}'s {pick(edit rng, troubles)}"
+  title = random_title(edit rng)
   delay = rng.between(2, max_delay)
   scripts = List.filled_by(auditions, _ => audition(edit rng, delay))
   Scene {
     title,
-    direction: "Improvised. Another cast has just met every one of these cues, so you can too.",
+    direction,
     script: scripts.max_by(script => merit(script)) else panic("nobody auditioned"),
   }
+}
+
+// A scene with lamps, for act 2.
+pub fn lamplit_scene(number: Int) -> Scene {
+  claim prompter.depends_on_timing(result.script) and 2 <= result.script.staging.lamps.size <= 3
+
+  var rng = random.stream(number, 2)
+  title = random_title(edit rng)
+  delay = rng.between(2, 4)
+  scripts = List.filled_by(callbacks, _ => callback(edit rng, delay))
+  Scene {
+    title,
+    direction,
+    script: scripts.max_by(script => merit(script)) else panic("nobody was called back"),
+  }
+}
+
+fn random_title(edit rng: Rng) -> Text {
+  "The {pick(edit rng, characters)}'s {pick(edit rng, troubles)}"
 }
 
 fn pick<T: Copy>(edit rng: Rng, choices: [T]) -> T { choices[rng.below(choices.size)] }
@@ -47,6 +69,54 @@ fn audition(edit rng: Rng, delay: Size) -> Script {
   proved require delay <= max_delay
 
   length = delay + rng.between(7, 9)
+  calls = random_calls(edit rng, delay, length)
+  Script.from_performance(
+    Staging { stage: random_stage(edit rng), delay },
+    wander(edit rng, length),
+    calls,
+  )
+}
+
+// Auditions casts under lamps until one's script depends on timing. It never settles for less.
+fn callback(edit rng: Rng, delay: Size) -> Script {
+  proved require delay <= max_delay
+
+  claim prompter.depends_on_timing(result) and 2 <= result.staging.lamps.size <= 3
+
+  loop {
+    length = delay + rng.between(7, 9)
+    calls = random_calls(edit rng, delay, length)
+    performance = wander(edit rng, length)
+    var staging = Staging { stage: random_stage(edit rng), delay }
+    for _ in 0..rng.between(2, 3) {
+      staging.lamps.push(random_lamp(edit rng, staging, performance))
+    }
+
+    if not lamps_fit(staging, performance, calls) { continue }
+
+    script = Script.from_performance(staging, performance, calls)
+    if prompter.depends_on_timing(script) { return script }
+  }
+}
+
+// Hangs a lamp over a square that the shadow will reach, and lights it at about that time.
+fn random_lamp(edit rng: Rng, staging: Staging, performance: [Move]) -> Lamp {
+  proved require staging.delay + 1 < performance.size
+
+  claim not result.beats.is_empty()
+
+  arrival = rng.between(staging.delay + 1, performance.size - 1)
+  spot = staging.position(:shadow, performance[..arrival])
+  beside = spot.toward(pick(edit rng, steps))
+  first = max(arrival + rng.between(-1, 1), 1)
+  last = min(first + rng.between(1, 3), performance.size)
+  Lamp {
+    squares: if staging.stage.is_bare(beside) { [spot, beside] } else { [spot] },
+    beats: List.filled_by(last + 1 - first, index => first + index),
+  }
+}
+
+fn random_calls(edit rng: Rng, delay: Size, length: Size) -> List<Call> {
   calls = [
     Call { role: :actor, beat: rng.between(3, 5) },
     Call { role: :shadow, beat: delay + rng.between(3, 5) },
@@ -54,11 +124,7 @@ fn audition(edit rng: Rng, delay: Size) -> Script {
     Call { role: :actor, beat: length },
   ]
 
-  Script.from_performance(
-    Staging { stage: random_stage(edit rng), delay },
-    wander(edit rng, length),
-    calls.sorted_by(call => call.beat),
-  )
+  calls.sorted_by(call => call.beat)
 }
 
 // Whether these rows make a whole stage, with bare floor at this spot.

@@ -1,4 +1,5 @@
-import ./helpers { letters_of, moves_of, staging_of }
+import ./helpers { letters_of, moves_of, rehearsed, staging_of }
+import ./model { wins_by_lighting }
 import ./rehearsal { Rehearsal }
 
 test "an improvised scene is won by its performance" (number: Int) {
@@ -43,4 +44,30 @@ test title_and_answer {
 
 test "watching only one performer seldom wins" {
   expect prompter.tangle(scene(each(9..29)).script) >= 20
+}
+
+test "a lamplit scene has two or three lamps, and is won by its performance" (number: Int) {
+  set_time_limit(120s)
+  script = lamplit_scene(number).script
+  expect script.staging.lamps.size is 2 | 3
+  expect rehearsed(script, letters_of(script.performance)).status() == :won
+}
+
+test "the plain model agrees that a lamplit scene depends on timing" {
+  set_time_limit(120s)
+  (dark, lit, scripted) = wins_by_lighting(lamplit_scene(each(7, 8, 9, 10, Int.max_value())).script)
+  expect dark == 0 and lit == 0 and 1 <= scripted <= 1000
+}
+
+fn lamplit_title_and_answer(number: Int) -> (Text, Text) {
+  made = lamplit_scene(number)
+  (made.title, letters_of(made.script.performance))
+}
+
+// These were recorded from the first version that had act 2.
+test lamplit_title_and_answer {
+  7               => ("The Widow's Long Goodbye", "ddurrrrudu")
+  200             => ("The Duchess's Revenge", "dllrrrrlurr")
+  4_294_967_303   => ("The Admiral's Long Goodbye", "drrrdlllluuuu")
+  Int.max_value() => ("The Fool's Second Thoughts", "rruuruuurrd")
 }
