@@ -1,4 +1,5 @@
 // Reads what the player types.
+import ./play { Act }
 import ./stage { Move }
 
 pub type Positive = Int where it >= 1
@@ -13,6 +14,7 @@ pub type Command =
   | scene(Positive)
   | next
   | scenes
+  | act(Act)
   | help
   | quit
 
@@ -20,6 +22,7 @@ pub table Mistake | message: Str {
   unknown         | "That's not in the script. Move with u d l r, pause with . or type help."
   bad_rewind      | "Say how many beats to go back, as in: rewind 3"
   bad_scene       | "Say which scene, as in: scene 2"
+  bad_act         | "Say which act: act 1 or act 2"
 }
 
 pub fn parse(line: Str) -> Command {
@@ -36,6 +39,10 @@ fn command_in(words: [Str]) -> Command {
   claim if words is ["scene", digits] {
     if positive(digits) is some(number) { succeeds and result == :scene(number) } else { fails }
   }
+
+  claim (succeeds and result is :act(:first)) == (words is ["act", "1"])
+  claim (succeeds and result is :act(:second)) == (words is ["act", "2"])
+  claim if words is ["act", ..] and words is not ["act", "1" | "2"] { fails Mistake.bad_act }
 
   // No command's name can be spelled with moves, so a line of moves is never taken for one.
   claim if not words.is_empty() and moves_in(words) is some(moves) {
@@ -62,6 +69,9 @@ fn command_in(words: [Str]) -> Command {
     ["scene", number] => :scene(positive(number) else fail Mistake.bad_scene)
     ["next" | "n"] => :next
     ["scenes"] => :scenes
+    ["act", "1"] => :act(:first)
+    ["act", "2"] => :act(:second)
+    ["act", ..] => fail Mistake.bad_act
     ["help" | "?"] => :help
     ["quit" | "q"] => :quit
     else => :moves(moves_in(words) else fail Mistake.unknown)

@@ -65,3 +65,10 @@ test "each command is read from its name, or its short name" {
   expect parse(each("help", "?")) == :help
   expect parse(each("quit", "q")) == :quit
 }
+
+test "there are two acts, and any other line that begins with act is a mistake" {
+  expect parse(each("act 1", " ACT  1 ")) == :act(:first)
+  expect parse("act 2") == :act(:second)
+  expect parse("act {each("", "0", "3", "02", "+2", "two", "2 1", "rr")}") fails :bad_act
+  expect parse(each("act2", "r act 2")) fails :unknown
+}

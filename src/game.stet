@@ -2,7 +2,7 @@
 import ./command { Command, Positive }
 import ./improv
 import ./narrator
-import ./play { Scene }
+import ./play { Act, Scene }
 import ./prompter
 import ./rehearsal { Rehearsal }
 import ./script { Script, is_winnable, wins }
@@ -16,6 +16,10 @@ const help = """
   you both. A blocked move is used up. In the rows of beats under the stage,
   r! is a move that was blocked, and (r) is one still waiting for the shadow.
 
+  Act 2 has numbered lamps, each lit on the beats that have ::: in its row.
+  Lamps change before anyone moves. A lit lamp (:1:) keeps the shadow out, and
+  holds it if it's already there. A dark one is bare floor. No lamp stops you.
+
     u d l r .      step up, down, left or right, or pause: a beat each, as in rr.u
     rewind [N], z  take back one beat, or N
     restart        go back to the top of the scene
@@ -24,23 +28,28 @@ const help = """
     look           show the stage again
     next, n        go on to the next scene
     scenes         list the scenes, and choose one with: scene N
+    act 1, act 2   go to the first scene of that act
     help, quit
   """
 
-pub type Game { number: Positive, scene: Scene, rehearsal: Rehearsal }
+pub type Game { act: Act, number: Positive, scene: Scene, rehearsal: Rehearsal }
   claim @rehearsal.script == @scene.script
 
 pub type Reply = say(List<Text>) | leave
 
-fn scene_numbered(number: Positive) -> Scene {
-  if number <= play.scenes.size { play.scenes[number - 1] } else { improv.scene(number) }
+fn scene_numbered(number: Positive, act: Act) -> Scene {
+  if number <= act.scenes().size { return act.scenes()[number - 1] }
+  match act {
+    :first => improv.scene(number)
+    :second => improv.lamplit_scene(number)
+  }
 }
 
-pub fn Game.new(number: Positive) -> Game {
-  claim is_at_top(result, number)
+pub fn Game.new(number: Positive, act: Act = :first) -> Game {
+  claim is_at_top(result, number, act)
 
-  scene = scene_numbered(number)
-  Game { number, scene, rehearsal: Rehearsal(scene.script) }
+  scene = scene_numbered(number, act)
+  Game { act, number, scene, rehearsal: Rehearsal(scene.script) }
 }
 
 pub fn Game.welcome(self) -> List<Text> {
@@ -50,7 +59,10 @@ pub fn Game.welcome(self) -> List<Text> {
 
 // Whether the game is in the same scene as it was, with these moves played.
 spec fn has_moves(before: Game, after: Game, moves: [Move]) -> Bool {
-  after.number == before.number and after.scene == before.scene and after.rehearsal.moves == moves
+  after.act == before.act
+    and after.number == before.number
+    and after.scene == before.scene
+    and after.rehearsal.moves == moves
 }
 
 // Whether the typed moves were played in order, up to the last one, a missed cue or the curtain.
@@ -66,9 +78,10 @@ spec fn has_rewound(before: Game, after: Game, beats: Int) -> Bool {
   beats >= 0 and has_moves(before, after, moves[..max(moves.size - beats, 0)])
 }
 
-spec fn is_at_top(game: Game, number: Int) -> Bool {
-  game.number == number
-    and game.scene == scene_numbered(game.number)
+spec fn is_at_top(game: Game, number: Int, act: Act) -> Bool {
+  game.act == act
+    and game.number == number
+    and game.scene == scene_numbered(game.number, act)
     and game.rehearsal.moves.is_empty()
 }
 
@@ -77,8 +90,9 @@ spec fn has_obeyed(before: Game, after: Game, order: Command) -> Bool {
     :moves(typed) => has_played(before, after, typed)
     :rewind(beats) => has_rewound(before, after, beats)
     :restart => has_moves(before, after, [])
-    :scene(number) => is_at_top(after, number)
-    :next if before.number < Int.max_value() => is_at_top(after, before.number + 1)
+    :scene(number) => is_at_top(after, number, before.act)
+    :act(act) => is_at_top(after, 1, act)
+    :next if before.number < Int.max_value() => is_at_top(after, before.number + 1, before.act)
     :next | :look | :hint | :answer | :scenes | :help | :quit => after == before
   }
 }
@@ -105,9 +119,10 @@ pub fn Game.respond(edit self, line: Str) -> Reply {
     :look => @opening()
     :hint => [@hint()]
     :answer => [@answer()]
-    :scene(number) => @go_to(number)
+    :scene(number) => @go_to(number, @act)
     :next => @go_on()
-    :scenes => scene_list()
+    :scenes => scene_list(@act)
+    :act(act) => @go_to(1, act)
     :help => lines_of(help)
     :quit => return :leave
   })
@@ -116,7 +131,7 @@ pub fn Game.respond(edit self, line: Str) -> Reply {
 fn lines_of(text: Str) -> List<Text> { text.lines().map(line => "{line}") }
 
 fn Game.opening(self) -> List<Text> {
-  lines_of("\n== Scene {@number}: {@scene.title} ==\n{@scene.direction}") + @picture([])
+  lines_of("\n== {@act.heading} {@number}: {@scene.title} ==\n{@scene.direction}") + @picture([])
 }
 
 // The news goes below the stage, where the player's eye is after typing.
@@ -144,8 +159,8 @@ fn Game.perform(edit self, moves: [Move]) -> List<Text> {
     news.append(narrator.events(@rehearsal))
   }
 
-  if @rehearsal.status() is :won and @number == play.scenes.size {
-    news.append(lines_of(play.epilogue))
+  if @rehearsal.status() is :won and @number == @act.scenes().size {
+    news.append(lines_of(@act.epilogue()))
   }
 
   @picture(news)
@@ -216,15 +231,16 @@ fn Game.answer(self) -> Text {
 
 fn Game.go_on(edit self) -> List<Text> {
   number = @number.checked_add(1) else return ["That was the very last scene."]
-  @go_to(number)
+  @go_to(number, @act)
 }
 
-fn Game.go_to(edit self, number: Positive) -> List<Text> {
-  self = Game(number)
+fn Game.go_to(edit self, number: Positive, act: Act) -> List<Text> {
+  self = Game(number, act)
   @opening()
 }
 
-fn scene_list() -> List<Text> {
-  List.filled_by(play.scenes.size, index => "  {index + 1}  {play.scenes[index].title}")
-    + ["Any higher number is an improvised scene, which is the same each time."]
+fn scene_list(act: Act) -> List<Text> {
+  scenes = act.scenes()
+  List.filled_by(scenes.size, index => "  {index + 1}  {scenes[index].title}")
+    + ["Any higher number is an improvised scene, which is the same each time.", act.way_to_other]
 }

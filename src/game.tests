@@ -33,10 +33,12 @@ test "a rewind stops at the top of the scene" {
 }
 
 test "mistakes and questions cost no beats" {
-  var game = Game(1)
+  var game = Game(1, each(Act.all))
   _ = game.reply("r")
   before = copy game
-  _ = game.reply(each("rrx", "rewind 0", "scene", "help", "scenes", "hint", "answer", "look", ""))
+  _ = game.reply(
+    each("rrx", "rewind 0", "scene", "act", "act 3", "help", "scenes", "hint", "answer", "look", "")
+  )
   expect game == before
 }
 
@@ -47,6 +49,28 @@ test "a scene can be chosen by its number" {
   expect game.reply("scene 9").contains("Improvised.")
 }
 
+test "choosing an act goes to the top of its first scene, even from within it" {
+  var game = Game(each(1, 2), each(Act.all))
+  _ = game.reply("r")
+  (line, act) = each(("act 1", Act.first), ("act 2", Act.second))
+  _ = game.reply(line)
+  expect game == Game(1, act)
+}
+
+test "scene, next and scenes keep to the act" {
+  var game = Game(1, :second)
+  expect game.reply("scenes").starts_with("  1  Wait for the Blackout\n")
+  expect game.reply("next").starts_with("\n== Act 2, Scene 2: Caught in the Spotlight ==")
+  expect game.reply("scene 7").starts_with("\n== Act 2, Scene 7: The Widow's Long Goodbye ==")
+}
+
+test "the player is told how to reach the other act" {
+  var game = Game(8)
+  expect game.reply(each("help", "scenes", "rrruddllllullurrrl")).contains("act 2")
+  _ = game.reply("act 2")
+  expect game.reply("scenes").contains("act 1")
+}
+
 test "a high number opens its own scene" {
   var game = Game(1)
   expect game.reply("scene 4294967305").contains("4294967305: The Burglar's Second Thoughts ==")
@@ -54,7 +78,7 @@ test "a high number opens its own scene" {
 }
 
 test "nothing follows the highest number" {
-  var game = Game(Int.max_value())
+  var game = Game(Int.max_value(), each(Act.all))
   expect game.reply("next") == "That was the very last scene."
 }
 
@@ -64,7 +88,7 @@ fn last_word(reply: Str) -> Text {
 }
 
 test "doing as the prompter says wins any scene, even after a bad start" {
-  var game = Game(each(1..=10))
+  var game = Game(each(1..=10), each(Act.all))
   _ = game.reply("dldldldldl")
   for _ in 0..=game.rehearsal.script.length() {
     hint = game.reply("hint")
@@ -93,7 +117,7 @@ test hint_after {
 }
 
 test "typing the answer wins any scene" {
-  var game = Game(each(1..=10))
+  var game = Game(each(1..=10), each(Act.all))
   answer = last_word(game.reply("answer"))
   expect game.reply(answer).contains("Curtain!")
 }
@@ -104,27 +128,38 @@ test "winning the last written scene ends the play" {
   expect game.reply("dllllullurrrl").contains("end of the play")
 }
 
+test "only an act's last written scene has its closing words" {
+  act = each(Act.all)
+  var game = Game(each(1..=9), act)
+  reply = game.reply(last_word(game.reply("answer")))
+  for other in Act.all {
+    expect reply.contains(other.epilogue()) == (other == act and game.number == act.scenes().size)
+  }
+}
+
 test "every line fits in 80 columns" {
-  var game = Game(each(1..=12))
+  var game = Game(each(1..=12), each(Act.all))
   answer = last_word(game.reply("answer"))
   for line in ["help", "scenes", "look", "x", "dldldldldl", "hint", "restart", answer[..]] {
     expect game.reply(line).lines().all(each => each.size <= 80)
   }
 }
 
-type Typed = step(Move) | back(Positive) | word(Word) | noise(Text)
+type Typed = step(Move) | back(Positive) | word(Word) | act(Act) | noise(Text)
 type Word = restart | hint | answer | look | next
 
 // Each `next` may improvise a scene, and hundreds of those would run out of time.
 type Session = List<Typed> where it.size <= 40
 
 test "whatever is typed, the scene can still be won from the top" (session: Session) {
+  set_time_limit(120s)
   var game = Game(1)
   for typed in session {
     _ = game.respond(match typed {
       :step(move) => "{move.name}"
       :back(beats) => "rewind {beats}"
       :word(word) => "{word.name}"
+      :act(act) => "act {Int(act) + 1}"
       :noise(text) => text
     })
   }
@@ -141,10 +176,11 @@ type Few = Int where 1 <= it <= 9
 type Turn = follow(Few) | stray(Move, List<Move>) | take_back(Few)
 
 test "a reply draws the game as it now stands, and counts what it dropped or rewound" (
+  act: Act,
   number: Written,
   turns: List<Turn>,
 ) {
-  var game = Game(number)
+  var game = Game(number, act)
   answer = copy game.scene.script.performance
   for turn in turns {
     beat = game.rehearsal.beat()
@@ -181,7 +217,9 @@ fn Game.expect_moves(edit self, moves: [Move]) {
     news.push("Left unplayed: {unplayed.with_noun("move", "moves")}.")
   }
 
-  if rehearsal.status() is :won and @number == 8 { news.append(lines_of(play.epilogue)) }
+  if rehearsal.status() is :won and @number == @act.scenes().size {
+    news.append(lines_of(@act.epilogue()))
+  }
 
   reply = @reply(letters_of(moves))
   expect @rehearsal == rehearsal

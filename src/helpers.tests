@@ -1,3 +1,4 @@
+import ./play { Act }
 import ./rehearsal { Rehearsal }
 import ./script { Call, Script, lamps_fit }
 import ./stage { Move, Spot, Stage }
@@ -42,6 +43,12 @@ pub fn beats_of(switches: [Bool]) -> List<Int> {
 pub fn script_around_lamps(staging: Staging, performance: [Move], calls: [Call]) -> Script {
   allowed = calls.filter(call => lamps_fit(staging, performance, [call]))
   Script.from_performance(staging, performance, allowed)
+}
+
+// A test that calls this runs once for every written scene of both acts.
+pub fn each_written_script() -> Script {
+  scenes = each(Act.all).scenes()
+  scenes[each(0..scenes.size)].script
 }
 
 pub fn rehearsed(script: Script, letters: Str) -> Rehearsal {

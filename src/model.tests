@@ -1,7 +1,6 @@
 // A plain version of the rules, with a real queue of moves, to judge what's drawn and said. It
 // shares none of the game's code for moving, blocking or delaying.
-import ./helpers { beats_of, lamp_of, script_around_lamps, staging_of }
-import ./play
+import ./helpers { beats_of, each_written_script, lamp_of, script_around_lamps, staging_of }
 import ./rehearsal { Rehearsal }
 import ./script { Call, Cue, Script }
 import ./stage { Move, Role, Spot, Stage }
@@ -134,7 +133,7 @@ fn compare_beats(script: Script, moves: [Move], compare: fn(Rehearsal, Model)) {
 
 // In every written scene, follows the answer up to each beat, and then keeps making one move.
 pub fn compare_written_scenes(compare: fn(Rehearsal, Model)) {
-  script = play.scenes[each(0..play.scenes.size)].script
+  script = each_written_script()
   stray = each(Move.all)
   for beat in 0..=script.length() {
     compare_beats(script, script.performance[..beat] + List.filled(script.length(), stray), compare)

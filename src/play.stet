@@ -1,12 +1,32 @@
 // The written play. Each scene is a performance and the beats to watch, and its marks follow.
 import ./script { Call, Script, max_cues, max_length }
-import ./stage { Move, Stage }
-import ./staging { Staging }
+import ./stage { Move, Spot, Stage }
+import ./staging { Lamp, Staging }
 
 pub data Scene { title: Text, direction: Text, script: Script }
 
+pub table Act | heading: Str   | way_to_other: Str {
+  first       | "Scene"        | "For the second act, in which the lights change, type act 2."
+  second      | "Act 2, Scene" | "To go back to the first act, type act 1."
+}
+
+pub fn Act.scenes(self) -> [Scene] {
+  match self {
+    :first => first_act
+    :second => second_act
+  }
+}
+
+// The words that follow an act's last written scene.
+pub fn Act.epilogue(self) -> Str {
+  match self {
+    :first => first_epilogue
+    :second => second_epilogue
+  }
+}
+
 // The first three scenes teach one rule each. In the rest, both performers have to be blocked.
-pub const scenes: List<Scene> = [
+const first_act: List<Scene> = [
   Scene {
     title: "Enter, Followed",
     direction: """
@@ -97,22 +117,89 @@ pub const scenes: List<Scene> = [
   },
 ]
 
-pub const epilogue = """
+const first_epilogue = """
 
   You bow. Five beats later, to the loudest applause of the night, so does it.
   That's the end of the play, but the company will improvise for as long as
   you care to stay.
+  For an encore in which the lights change, type act 2.
+
+  """
+
+// The first two scenes teach one rule each. The rest have to depend on timing, which a test checks.
+const second_act: List<Scene> = [
+  Scene {
+    title: "Wait for the Blackout",
+    direction: """
+      Lamp 1 lights the squares marked 1, on the beats shown in its row.
+      What counts is whether it's lit when your shadow gets there.
+      """,
+    script: script_of(
+      ["...1...", ".@.1...", "...1..."],
+      delay: 2,
+      performance: "r.rrrur",
+      calls: [actor(5), shadow(7), actor(7)],
+      lit: [[3, 4]],
+    ),
+  },
+  Scene {
+    title: "Caught in the Spotlight",
+    direction: """
+      A lamp that comes on over your shadow holds it until the lamp goes out.
+      This is your chance to slip away.
+      """,
+    script: script_of(
+      [".1...:.", "@..#...", ".2....."],
+      delay: 3,
+      performance: "urrrrdrrd",
+      calls: [shadow(9), actor(9)],
+      lit: [[6, 7, 8], [4, 5, 9]],
+    ),
+  },
+]
+
+const second_epilogue = """
+
+  One by one the lamps go out, and in the dark your shadow takes your hand.
+  That's the end of the second act. The company will improvise under the lamps
+  for as long as you care to stay.
 
   """
 
 fn actor(beat: Size) -> Call { Call { role: :actor, beat } }
 fn shadow(beat: Size) -> Call { Call { role: :shadow, beat } }
 
+// A digit in the plan is a square of that lamp, and `lit` has each lamp's lit beats.
+//
 // The scenes are worked out by the build, so a panic here stops the build and not a game.
-fn script_of(plan: [Text], delay: Size, performance: Str, calls: [Call]) -> Script {
-  stage = Stage.from_plan(plan.join("\n")) else panic("a scene's plan is invalid")
+fn script_of(
+  plan: [Text],
+  delay: Size,
+  performance: Str,
+  calls: [Call],
+  lit: [List<Int>] = [],
+) -> Script {
+  var scenery = plan.join("\n"), lamps = List<Lamp>()
+  for index, beats in lit {
+    digit = "{index + 1}"
+    lamps.push(Lamp { squares: squares_marked(plan, digit[0]), beats })
+    scenery = scenery.replace(digit, ".")
+  }
+
+  stage = Stage.from_plan(scenery) else panic("a scene's plan is invalid")
   moves = Move.from_letters(performance) else panic("a scene's performance is invalid")
   if moves.size > max_length { panic("a scene's performance is too long") }
   if calls.size > max_cues { panic("a scene has too many cues") }
-  Script.from_performance(Staging { stage, delay }, moves, calls)
+  Script.from_performance(Staging { stage, delay, lamps }, moves, calls)
+}
+
+fn squares_marked(plan: [Text], wanted: u8) -> List<Spot> {
+  var squares = List<Spot>()
+  for row, line in plan {
+    for column, symbol in line.bytes {
+      if symbol == wanted { squares.push(Spot { row, column }) }
+    }
+  }
+
+  squares
 }

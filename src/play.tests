@@ -1,7 +1,8 @@
+import ./helpers { each_written_script }
 import ./rehearsal { Rehearsal }
 
 test "each scene is won by its performance, and ends on a cue" {
-  script = scenes[each(0..scenes.size)].script
+  script = each_written_script()
   var rehearsal = Rehearsal(script)
   for move in script.performance { expect rehearsal.play(move) }
   expect rehearsal.status() == :won
@@ -10,7 +11,7 @@ test "each scene is won by its performance, and ends on a cue" {
 }
 
 test "no scene is won by repeating one move" {
-  var rehearsal = Rehearsal(scenes[each(0..scenes.size)].script)
+  var rehearsal = Rehearsal(each_written_script())
   move = each(Move.all)
   while rehearsal.play(move) {}
   expect rehearsal.status() == :missed
