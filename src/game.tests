@@ -128,6 +128,12 @@ test "winning the last written scene ends the play" {
   expect game.reply("dllllullurrrl").contains("end of the play")
 }
 
+test "winning the sixth scene of act 2 ends that act" {
+  var game = Game(6, :second)
+  expect not game.reply("rrdudldr").contains("end of the second act")
+  expect game.reply("rurullll").contains("end of the second act")
+}
+
 test "only an act's last written scene has its closing words" {
   act = each(Act.all)
   var game = Game(each(1..=9), act)

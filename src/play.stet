@@ -156,6 +156,62 @@ const second_act: List<Scene> = [
       lit: [[6, 7, 8], [4, 5, 9]],
     ),
   },
+  Scene {
+    title: "The Stage Door",
+    direction: """
+      There's one door in this wall of light, and it's about to be slammed.
+      A shadow that knocks too early gives you a head start.
+      """,
+    script: script_of(
+      ["...:...", ".@.1...", "...:...", "...:..."],
+      delay: 2,
+      performance: "rrrrrudd",
+      calls: [actor(4), shadow(8), actor(8)],
+      lit: [[4, 5]],
+    ),
+  },
+  Scene {
+    title: "A Dramatic Pause",
+    direction: """
+      Two curtains of light take turns, and there's nothing here to lean on.
+      Sometimes the finest acting is to do nothing at all.
+      """,
+    script: script_of(
+      ["...1.2....", "...1.2....", ".@.1.2....", "...1.2....", "...1.2...."],
+      delay: 2,
+      performance: "r.rrdr.rruu",
+      calls: [actor(5), shadow(6), shadow(11), actor(11)],
+      lit: [[3, 4, 10, 11], [7, 8, 9]],
+    ),
+  },
+  Scene {
+    title: "Twice Arrested",
+    direction: """
+      Two constables are about with lanterns. Hand your shadow to each in turn,
+      and spend its time in custody on the steps that it mustn't copy.
+      """,
+    script: script_of(
+      ["....:...", "@.1.#...", "....2.:.", ".#......"],
+      delay: 3,
+      performance: "rrddrrdulllld",
+      calls: [actor(5), shadow(9), shadow(13), actor(13)],
+      lit: [[6, 7], [11, 12]],
+    ),
+  },
+  Scene {
+    title: "Your Name in Lights",
+    direction: """
+      Three lamps chase each other around the marquee. Thread your shadow through
+      a gap, let the lights fence it in, and join it for the last bow.
+      """,
+    script: script_of(
+      [".#.....#.", "..12312..", "&.3...3.@", "..21321..", ".:.....:."],
+      delay: 4,
+      performance: "rrdudldrrurullll",
+      calls: [actor(6), shadow(10), actor(11), shadow(16), actor(16)],
+      lit: [[5, 6, 11, 12], [1, 2, 7, 8, 13, 14], [3, 4, 9, 10, 15, 16]],
+    ),
+  },
 ]
 
 const second_epilogue = """

@@ -1,4 +1,6 @@
 import ./helpers { each_written_script }
+import ./model { count_wins, wins_by_lighting }
+import ./prompter
 import ./rehearsal { Rehearsal }
 
 test "each scene is won by its performance, and ends on a cue" {
@@ -15,4 +17,28 @@ test "no scene is won by repeating one move" {
   move = each(Move.all)
   while rehearsal.play(move) {}
   expect rehearsal.status() == :missed
+}
+
+expect second_act.size == 6
+
+test "from its third scene on, act 2 depends on timing" {
+  script = second_act[each(2..second_act.size)].script
+  expect prompter.depends_on_timing(script)
+
+  (dark, lit, scripted) = wins_by_lighting(script)
+  expect dark == 0 and lit == 0 and 1 <= scripted <= 1000
+}
+
+test "A Dramatic Pause can't be won without one" {
+  script = second_act[3].script
+  expect count_wins(script, script.staging.lamps, [:up, :down, :left, :right]) == 0
+}
+
+test "each of act 2's later scenes is longer than the last, and less likely to be won by chance" {
+  index = each(3..second_act.size)
+  (before, after) = (second_act[index - 1].script, second_act[index].script)
+  extra_beats = after.length() - before.length()
+  expect extra_beats > 0
+  expect count_wins(after, after.staging.lamps)
+    < count_wins(before, before.staging.lamps) * 5.pow(extra_beats)
 }
