@@ -15,3 +15,47 @@ test "an unknown option is refused" with scenarios {
     expect run_command("--help").stdout.contains("stage puzzle")
   })
 }
+
+const opening = """
+  THE SHADOW MISSES ITS CUE
+  Move with u d l r, pause with . and type help for more.
+
+  == Scene 1: Enter, Followed ==
+  Your shadow (&) has come loose, and copies you (@) two beats late.
+  Stand on A on beat 3: type rrr. Then think about where the shadow will be.
+
+  +---------------------+  beat  3  you    on A  in 3
+  |  .   .   C   .   B  |  beat  6  shadow on B  in 6
+  |  .  @.&  .   .   A  |  beat  6  you    on C  in 6
+  |  .   .   .   .   .  |
+  +---------------------+
+  beat      1  2  3  4  5  6
+  you @     _  _  _  _  _  _
+    mark          A        C
+  shadow &        _  _  _  _
+    mark                   B
+  Waiting for the shadow (2 beats late): nothing
+
+  Your move for beat 1? The shadow will copy it on beat 3.
+  """
+
+// Each is a session from just after the opening. A line that begins with "> " is typed.
+const transcripts = embed "transcripts/"
+
+test "each transcript is printed exactly" with scenarios {
+  (_, transcript) = transcripts[each(0..transcripts.size)]
+  var typed = "", printed = "{opening}\n"
+  for line in transcript.utf8_lossy().lines() {
+    if line.strip_prefix("> ") is some(words) {
+      typed.add("{words}\n")
+    } else {
+      printed.add("{line}\n")
+    }
+  }
+
+  scenarios.run(main, autostart: false, () => {
+    result = run_command("", input: typed)
+    expect result.exit_code == 0 and result.stderr == ""
+    expect result.stdout == "{printed}Exeunt.\n"
+  })
+}
