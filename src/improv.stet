@@ -3,7 +3,7 @@
 import random { Rng }
 import ./play { Scene }
 import ./prompter
-import ./script { Call, Script, lamps_fit }
+import ./script { Call, Script, lamps_fit, needs_timing }
 import ./stage { Move, Role, Spot, Stage, Tile }
 import ./staging { Lamp, Staging }
 
@@ -39,7 +39,7 @@ pub fn scene(number: Int) -> Scene {
 
 // A scene with lamps, for act 2.
 pub fn lamplit_scene(number: Int) -> Scene {
-  claim prompter.depends_on_timing(result.script) and 2 <= result.script.staging.lamps.size <= 3
+  claim needs_timing(result.script) and 2 <= result.script.staging.lamps.size <= 3
 
   var rng = random.stream(number, 2)
   title = random_title(edit rng)
@@ -81,7 +81,7 @@ fn audition(edit rng: Rng, delay: Size) -> Script {
 fn callback(edit rng: Rng, delay: Size) -> Script {
   proved require delay <= max_delay
 
-  claim prompter.depends_on_timing(result) and 2 <= result.staging.lamps.size <= 3
+  claim needs_timing(result) and 2 <= result.staging.lamps.size <= 3
 
   loop {
     length = delay + rng.between(7, 9)

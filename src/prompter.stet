@@ -4,8 +4,11 @@
 // both performers at once and brings the shadow's cues forward, and needs no queue in its state.
 // The shadow still meets the lamps as they'll be on the beat when it really tries the move.
 import ./rehearsal { Rehearsal }
-import ./script { Cue, Script, is_winnable, max_length, meets, wins }
-import ./stage { Move, Spot }
+import ./script {
+  Cue, Script, are_different_wins, has_few_wins, has_stuck_lamps, is_lost_if_stuck, is_winnable,
+  max_length, meets, needs_timing, wins,
+}
+import ./stage { Move, Role, Spot }
 import ./staging { Lamp, Staging, stands }
 
 part proofs/prompter
@@ -137,13 +140,15 @@ pub fn tangle(script: Script) -> Int {
 }
 
 fn count_ways(script: Script, take cues: List<Cue>) -> Int {
+  spec whole = Puzzle.of(script)
   claim if cues == script.cues { result > 0 }
+  claim if cues == script.cues { result == exact_ways(whole, whole.start()) }
 
   var search = Search(Puzzle { staging: script.staging, cues, length: script.length() })
   prove if search.puzzle.cues == script.cues {
     exact_ways(search.puzzle, search.puzzle.start()) > 0
   } by {
-    a_win_is_counted(script, search.puzzle, script.performance, 0)
+    a_win_is_counted(search.puzzle, script.performance, 0)
   }
 
   search.ways(search.puzzle.start())
@@ -151,16 +156,23 @@ fn count_ways(script: Script, take cues: List<Cue>) -> Int {
 
 // Whether the script needs its lamps to change, and few performances win it.
 pub fn depends_on_timing(script: Script) -> Bool {
-  every_beat = List.filled_by(script.length(), index => Int(index + 1))
-  not can_win_if_lit_on(script, [])
-    and not can_win_if_lit_on(script, every_beat)
+  claim if result { needs_timing(script) }
+
+  proof a_low_count_means_few_wins(script, Puzzle.of(script))
+  not can_win_if_stuck(script, are_lit: false)
+    and not can_win_if_stuck(script, are_lit: true)
     and count_ways(script, script.cues) <= max_wins
 }
 
-// Whether the script's cues could be met if all of its lamps were lit on just these beats.
-fn can_win_if_lit_on(script: Script, beats: [Int]) -> Bool {
+// Whether the script's cues could be met if all its lamps stayed lit, or all stayed dark.
+fn can_win_if_stuck(script: Script, are_lit: Bool) -> Bool {
+  claim result or is_lost_if_stuck(script, are_lit)
+
+  beats = List.filled_by(if are_lit { script.length() } else { 0 }, index => Int(index + 1))
   lamps = script.staging.lamps.map(lamp => Lamp { squares: lamp.squares, beats })
   var search = Search(Puzzle { ..Puzzle.of(script), staging: Staging { ..script.staging, lamps } })
+  prove every beat in 1..=beats.size { beats[beat - 1] == beat }
+  proof no_ways_is_lost_if_stuck(script, search.puzzle, are_lit)
   search.ways(search.puzzle.start()) > 0
 }
 
@@ -183,7 +195,7 @@ pub fn advise(rehearsal: Rehearsal) -> Advice {
   script = rehearsal.script
   var search = Search(Puzzle.of(script))
   spec puzzle = search.puzzle
-  proof a_win_is_counted(script, puzzle, script.performance, 0)
+  proof a_win_is_counted(puzzle, script.performance, 0)
 
   var state = search.puzzle.start(), performance = List<Move>()
   for index, move in rehearsal.moves {

@@ -92,8 +92,8 @@ test "with lamps too, advice wins, and goes back no further than it must" (
 test "the search counts the same wins as a real queue does, whatever the lighting" (skit: Skit) {
   script = skit.script()
   (dark, lit, scripted) = wins_by_lighting(script)
-  expect can_win_if_lit_on(script, []) == (dark > 0)
-  expect can_win_if_lit_on(script, [1, 2, 3, 4, 5]) == (lit > 0)
+  expect can_win_if_stuck(script, are_lit: false) == (dark > 0)
+  expect can_win_if_stuck(script, are_lit: true) == (lit > 0)
   expect count_ways(script, script.cues) == scripted
 }
 

@@ -1,7 +1,7 @@
 // A script says who has to stand where on which beat. The only way to make one is to watch a
 // performance and note where the performers stood.
 import ./stage { Move, Role, Spot }
-import ./staging { Staging, stands }
+import ./staging { Staging, is_lamplit, stands }
 
 // The prompter counts the ways to play a script. With five moves to a beat, the count for a longer
 // one might not fit an Int.
@@ -57,6 +57,44 @@ pub spec fn wins(script: Script, moves: [Move]) -> Bool {
 // Whether there's a way to play on from these moves and win.
 pub spec fn is_winnable(script: Script, moves: [Move]) -> Bool {
   any whole: List<Move> { wins(script, whole) and moves.is_prefix_of(whole) }
+}
+
+// Whether this is the script's staging, but with all its lamps lit throughout, or all dark.
+pub spec fn has_stuck_lamps(script: Script, stuck: Staging, are_lit: Bool) -> Bool {
+  stuck.stage == script.staging.stage
+    and stuck.delay == script.staging.delay
+    and every spot: Spot, beat: Int {
+      if 1 <= beat <= script.performance.size {
+        is_lamplit(stuck, spot, beat)
+          == (are_lit and any lamp in script.staging.lamps { lamp.squares.has(spot) })
+      }
+    }
+}
+
+// Whether every performance would miss a cue, if the lamps were stuck.
+pub spec fn is_lost_if_stuck(script: Script, are_lit: Bool) -> Bool {
+  every stuck: Staging, moves: List<Move> {
+    if has_stuck_lamps(script, stuck, are_lit) and moves.size == script.performance.size {
+      any cue in script.cues { not meets(stuck, moves, cue) }
+    }
+  }
+}
+
+pub spec fn has_few_wins(script: Script) -> Bool {
+  every winners: List<List<Move>> {
+    if are_different_wins(script, winners) { winners.size <= 1000 }
+  }
+}
+
+pub spec fn are_different_wins(script: Script, winners: [List<Move>]) -> Bool {
+  every index, moves in winners {
+    wins(script, moves) and every other in 0..index { winners[other] != moves }
+  }
+}
+
+// What act 2 asks of its scenes, from the third on.
+pub spec fn needs_timing(script: Script) -> Bool {
+  is_lost_if_stuck(script, false) and is_lost_if_stuck(script, true) and has_few_wins(script)
 }
 
 // Whether the lamps would be in order, in a script made from this performance.
