@@ -5,7 +5,7 @@ import ./narrator
 import ./play { Act, Scene }
 import ./prompter
 import ./rehearsal { Rehearsal }
-import ./script { Script, is_winnable, wins }
+import ./script { Script, is_winnable, needs_timing, wins }
 import ./stage { Move }
 import ./view
 
@@ -38,6 +38,10 @@ pub type Game { act: Act, number: Positive, scene: Scene, rehearsal: Rehearsal }
 pub type Reply = say(List<Text>) | leave
 
 fn scene_numbered(number: Positive, act: Act) -> Scene {
+  claim if act is :second and number >= 7 {
+    needs_timing(result.script) and 2 <= result.script.staging.lamps.size <= 3
+  }
+
   if number <= act.scenes().size { return act.scenes()[number - 1] }
   match act {
     :first => improv.scene(number)

@@ -1,8 +1,8 @@
 // Draws a rehearsal as lines of text.
 import ./rehearsal { Rehearsal }
 import ./script { Cue, Script, meets }
-import ./stage { Role, Spot, Tile }
-import ./staging { Lamp, is_lamplit, stands, went_nowhere }
+import ./stage { Move, Role, Spot, Tile }
+import ./staging { Lamp, is_lamplit, lands, stands, went_nowhere }
 
 // The stage with the cues beside it, then the beats, then the moves that are waiting.
 pub fn draw(rehearsal: Rehearsal) -> List<Text> {
@@ -202,6 +202,19 @@ fn mark_cell(script: Script, role: Role, beat: Size) -> Text {
 
 fn lamp_cell(lamp: Lamp, beat: Size) -> Text {
   if lamp.beats.has(beat) { ":::" } else { "" }
+}
+
+// A step to or from a lamp's square is lost exactly when that lamp's row shows it lit on that beat.
+pub proof fn a_lamp_blocks_when_its_row_says(script: Script, from: Spot, move: Move, beat: Size) {
+  spec staging = script.staging
+  claim if move is not :pause
+      and staging.stage.admits(:shadow, from)
+      and staging.stage.admits(:shadow, from.toward(move)) {
+    (lands(staging, :shadow, from, move, beat) == from) == any lamp in staging.lamps {
+      (lamp.squares.has(from) or lamp.squares.has(from.toward(move)))
+        and lamp_cell(lamp, beat) == ":::"
+    }
+  }
 }
 
 fn waiting_line(rehearsal: Rehearsal) -> Text {
