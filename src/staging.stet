@@ -46,7 +46,8 @@ pub fn Staging.lit_lamp(self, spot: Spot, beat: Int) -> Size? {
   @lamps.find_where(lamp => lamp.squares.has(spot) and lamp.beats.has(beat))
 }
 
-pub fn Staging.step(self, role: Role, from: Spot, move: Move, beat: Int) -> Spot {
+// As a call, this would slow the prompter's search by a fifth.
+pub inline fn Staging.step(self, role: Role, from: Spot, move: Move, beat: Int) -> Spot {
   require @stage.admits(role, from)
 
   claim never panics
