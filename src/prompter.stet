@@ -93,6 +93,7 @@ fn Search.ways(edit self, state: State) -> Int {
   proof the_count_fits(@puzzle, state)
   var total = 0
   for index, move in Move.all {
+    // The total counts the ways that begin with one of the moves tried so far.
     invariant total
       == Move.all[..index].sum(each => exact_ways(@puzzle, @puzzle.after(state, each)))
 

@@ -97,7 +97,7 @@ test "the search counts the same wins as a real queue does, whatever the lightin
   expect count_ways(script, script.cues) == scripted
 }
 
-// A corridor with a lamp on its second square. The cues are where four steps right leave them both.
+// A corridor with a lamp on its second square. Both performers have a cue on beat 4.
 fn dash(beats: List<Int>, letters: Str) -> Script {
   Script.from_performance(staging_of("@....", 0, [lamp_of([(0, 1)], beats)]), moves_of(letters), [
     Call { role: :actor, beat: 4 },
