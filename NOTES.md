@@ -1,21 +1,25 @@
 # Notes
 
 ## Open questions about the spec
-None.
+- Should the lamps move with a chosen delay? The ticket doesn't name them, so they keep their beats where they can. But with most delays that would break rule 3 or 10, or the answer would lose, as with `delay 1` in act 2's first scene. Only then do they move as the shadow's cues do. Moving them always would be simpler, and would keep each puzzle the same.
+- Should rule 10's limit of 1,000 performances hold with a chosen delay? The ticket doesn't lift it, so it does. An added beat can multiply the winning performances by five, so act 2 refuses `delay 6` in scene 4, and most longer delays in its improvised scenes.
 
 ## Rules that must always hold
 1. My shadow tries exactly my moves, in order, the stated number of beats late. A blocked move is used up, and never tried again.
 2. Furniture stops me and steady light stops my shadow. The edge stops us both. Apart from lamps (rule 9), nothing else stops either of us.
-3. Every script that I'm given, in either act, can be won.
+3. Every script that I'm given, in either act and with any delay, can be won.
 4. I win exactly when every cue was met on its beat, and I can't play on past a missed cue.
 5. Rewinding puts everything back just as it was on that beat, lamps included.
 6. The picture shows the true positions, marks, lamps and blocked moves. The moves shown as waiting are the ones that my shadow will try next, until the curtain falls.
 7. A hint never leads me into a dead end, or sends me further back than I need to go, with lamps or without.
 8. My moves are played in the order that I type them, `rewind N` takes back just N beats, and a question or a mistake changes nothing.
 9. A lamp stops or holds my shadow exactly on the beats that its row shows lit, and never stops me. A pause is never blocked.
-10. From its third scene on, act 2 depends on timing: a scene can't be won if its lamps all stay dark, nor if they all stay lit, and at most 1,000 performances win it.
+10. From its third scene on, act 2 depends on timing, with any delay: a scene can't be won if its lamps all stay dark, nor if they all stay lit, and at most 1,000 performances win it.
 11. A lamp covers at least one square, and none that has furniture, steady light, a mark, a starting performer or another lamp. It's dark at the top of the scene.
 12. No line that the game prints is over 80 columns.
+13. My shadow is always exactly as late as the waiting line says.
+14. Whatever delays I've tried, choosing the scene's own gives me just the scene that I started with.
+15. A refused `delay` changes nothing, and I keep my moves.
 
 ## Other rules
 - The shadow copies a step even if I was blocked on it, and we may share a square.
@@ -24,7 +28,10 @@ None.
 - On each beat the lamps change first, and then the performers move. Of a held step the narrator says only that the lamp held it, whatever else was in the way.
 - Two performances count as different if any move differs, even a blocked step in place of a pause.
 - The game opens in act 1. `act 1` and `act 2` go to the top of that act's first scene, even from within it. Any other line whose first word is `act`, even `act 02`, is a mistake.
-- Winning an act's last written scene prints its closing words. Those of act 1, and each act's list of scenes, say how to reach the other act.
+- `delay N` goes to the top of the scene even if N is already the delay. N is one digit, so `delay 03` and `delay +3` are mistakes.
+- With another delay, cues on one beat keep the order that they have at the scene's own, and marks are lettered afresh. One line, which says how to go back, replaces those under the title.
+- When lamps move with a delay, they all move, and a lit beat that would fall outside the scene is dropped.
+- Winning an act's last written scene with its own delay prints its closing words. Those of act 1, and each act's list of scenes, say how to reach the other act.
 - Act 2's written scenes grow harder, and at least one of the last four needs a pause. Its improvised scenes have two or three lamps, and no two of its first 200 scenes are the same.
 - Cues are judged after both performers have moved on that beat. Standing on a mark early or late counts for nothing.
 - Any moves that meet the cues win, whether or not they're the ones that the script came from.
