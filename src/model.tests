@@ -109,6 +109,19 @@ pub fn wins_by_lighting(script: Script) -> (Int, Int, Int) {
   )
 }
 
+// A script's cues with another delay, listed a beat at a time.
+pub fn cues_with_delay(own: Script, delay: Size) -> List<Cue> {
+  var cues = List<Cue>()
+  for beat in 1..=own.length() + delay {
+    for cue in own.cues {
+      own_beat = if cue.role is :actor { beat } else { beat - delay + own.staging.delay }
+      if cue.beat == own_beat { cues.push(Cue { ..cue, beat }) }
+    }
+  }
+
+  cues
+}
+
 pub fn letter_at(script: Script, spot: Spot) -> Char? {
   var marks = List<Spot>()
   for cue in script.cues { marks.push_unique(cue.mark) }
