@@ -1,5 +1,6 @@
 import ./helpers { corridor, letters_of, moves_of, rehearsed, staging_of }
-import ./model { cues_with_delay }
+import ./model { count_wins, cues_with_delay, wins_by_lighting }
+import ./play { Act }
 import ./stage { Role }
 
 fn corridor_with(delay: Size) -> (Text, Text) {
@@ -43,9 +44,40 @@ test "a script without lamps takes any delay, and has the plain model's cues" (
   staging = staging_of("@.#.\n.:.&", own_delay)
   calls = watched.map(((role, made)) => Call { role, beat: made + staging.lag(role) })
   own = Script.from_performance(staging, performance, calls)
-  script = with_delay(own, delay) else panic("the delay was refused")
+  script = retimed(own, delay, lamp_shift: 0) else panic("the delay was refused")
   expect script.staging == Staging { ..staging, delay }
   expect script.cues == cues_with_delay(own, delay)
   expect script.cues.last()?.beat == script.length()
   expect rehearsed(script, letters_of(performance[..script.length()])).status() == :won
+}
+
+fn lamplit(number: Size) -> Script { Act.second.scenes()[number - 1].script }
+
+fn lit_beats(number: Size, delay: Size) -> List<List<Int>> {
+  script = with_delay(lamplit(number), delay) else panic("the delay was refused")
+  script.staging.lamps.map(lamp => lamp.beats)
+}
+
+test "the lamps keep their beats if the answer still wins" {
+  expect lit_beats(1, each(2..=6)) == [[3, 4]]
+  expect lit_beats(3, 1) == [[4, 5]]
+}
+
+test "the lamps move with the shadow if the scene would be lost, or its answer would" {
+  expect lit_beats(1, 1) == [[2, 3]]
+  expect lit_beats(2, 2) == [[5, 6, 7], [3, 4, 8]]
+  expect lit_beats(2, 6) == [[9, 10, 11], [7, 8, 12]]
+}
+
+test "a lamp that comes earlier is still dark at the top of the scene" {
+  expect lit_beats(6, 1) == [[2, 3, 8, 9], [4, 5, 10, 11], [1, 6, 7, 12, 13]]
+}
+
+test "a script that has to depend on timing may be won in 500 ways, but not in 2,500" {
+  tight = with_delay(lamplit(4), 5, must_depend_on_timing: true) else panic("the delay was refused")
+  expect wins_by_lighting(tight) == (0, 0, 500)
+
+  loose = with_delay(lamplit(4), 6) else panic("the delay was refused")
+  expect count_wins(loose, loose.staging.lamps) == 2500
+  expect with_delay(lamplit(4), 6, must_depend_on_timing: true) is none
 }
