@@ -3,6 +3,7 @@ import ./play { Act }
 import ./stage { Move }
 
 pub type Positive = Int where it >= 1
+pub type Delay = Int where 1 <= it <= 6
 
 pub type Command =
   | moves(List<Move>)
@@ -15,6 +16,7 @@ pub type Command =
   | next
   | scenes
   | act(Act)
+  | delay(Delay)
   | help
   | quit
 
@@ -23,6 +25,7 @@ pub table Mistake | message: Str {
   bad_rewind      | "Say how many beats to go back, as in: rewind 3"
   bad_scene       | "Say which scene, as in: scene 2"
   bad_act         | "Say which act: act 1 or act 2"
+  bad_delay       | "Say how late, from 1 to 6, as in: delay 3"
 }
 
 pub fn parse(line: Str) -> Command {
@@ -72,6 +75,8 @@ fn command_in(words: [Str]) -> Command {
     ["act", "1"] => :act(:first)
     ["act", "2"] => :act(:second)
     ["act", ..] => fail Mistake.bad_act
+    ["delay", word] => :delay(delay_in(word) else fail Mistake.bad_delay)
+    ["delay", ..] => fail Mistake.bad_delay
     ["help" | "?"] => :help
     ["quit" | "q"] => :quit
     else => :moves(moves_in(words) else fail Mistake.unknown)
@@ -86,6 +91,11 @@ fn positive(word: Str) -> Positive? {
   }
 
   Positive.of(try word.to_int())
+}
+
+fn delay_in(word: Str) -> Delay? {
+  [digit] = word.bytes else return none
+  Delay.of(Int(digit) - '0')
 }
 
 // A word is a move's name, or a run of letters.

@@ -72,3 +72,15 @@ test "there are two acts, and any other line that begins with act is a mistake" 
   expect parse("act {each("", "0", "3", "02", "+2", "two", "2 1", "rr")}") fails :bad_act
   expect parse(each("act2", "r act 2")) fails :unknown
 }
+
+test "a delay is one digit from 1 to 6" {
+  delay = each(1..=6)
+  expect parse("{each("delay", " DELAY ")} {delay}") == :delay(delay)
+}
+
+test "any other line that begins with delay is a mistake" {
+  expect parse(
+    "delay {each("", "0", "7", "03", "+3", "-1", "12", "two", "r", "٣", "1 2")}"
+  ) fails :bad_delay
+  expect parse(each("delay3", "r delay 3")) fails :unknown
+}

@@ -1,10 +1,11 @@
 // A session at the theater: a line comes in, and some lines go out.
-import ./command { Command, Positive }
+import ./command { Command, Delay, Positive }
 import ./improv
 import ./narrator
 import ./play { Act, Scene }
 import ./prompter
 import ./rehearsal { Rehearsal }
+import ./retiming
 import ./script { Script, is_winnable, needs_timing, wins }
 import ./stage { Move }
 import ./view
@@ -23,6 +24,7 @@ const help = """
     u d l r .      step up, down, left or right, or pause: a beat each, as in rr.u
     rewind [N], z  take back one beat, or N
     restart        go back to the top of the scene
+    delay N        start the scene again with the shadow N beats late, 1 to 6
     hint, h        ask the prompter for a move, or how far to rewind
     answer         see the performance that the script came from
     look           show the stage again
@@ -32,8 +34,11 @@ const help = """
     help, quit
   """
 
+// The scene always has its own delay. Only the rehearsal's script has the one that was chosen.
 pub type Game { act: Act, number: Positive, scene: Scene, rehearsal: Rehearsal }
-  claim @rehearsal.script == @scene.script
+  claim if @rehearsal.script.staging.delay == @scene.script.staging.delay {
+    @rehearsal.script == @scene.script
+  }
 
 pub type Reply = say(List<Text>) | leave
 
@@ -96,6 +101,7 @@ spec fn has_obeyed(before: Game, after: Game, order: Command) -> Bool {
     :restart => has_moves(before, after, [])
     :scene(number) => is_at_top(after, number, before.act)
     :act(act) => is_at_top(after, 1, act)
+    :delay(_) => after == before or has_moves(before, after, [])
     :next if before.number < Int.max_value() => is_at_top(after, before.number + 1, before.act)
     :next | :look | :hint | :answer | :scenes | :help | :quit => after == before
   }
@@ -127,6 +133,7 @@ pub fn Game.respond(edit self, line: Str) -> Reply {
     :next => @go_on()
     :scenes => scene_list(@act)
     :act(act) => @go_to(1, act)
+    :delay(delay) => @choose_delay(delay)
     :help => lines_of(help)
     :quit => return :leave
   })
@@ -134,8 +141,17 @@ pub fn Game.respond(edit self, line: Str) -> Reply {
 
 fn lines_of(text: Str) -> List<Text> { text.lines().map(line => "{line}") }
 
+fn Game.own_delay(self) -> Size { @scene.script.staging.delay }
+
+fn Game.has_own_delay(self) -> Bool { @rehearsal.script.staging.delay == @own_delay() }
+
+fn Game.direction(self) -> Text {
+  if @has_own_delay() { return @scene.direction }
+  "Rehearsing with another delay. Type delay {@own_delay()} to go back to the scene's own."
+}
+
 fn Game.opening(self) -> List<Text> {
-  lines_of("\n== {@act.heading} {@number}: {@scene.title} ==\n{@scene.direction}") + @picture([])
+  lines_of("\n== {@act.heading} {@number}: {@scene.title} ==\n{@direction()}") + @picture([])
 }
 
 // The news goes below the stage, where the player's eye is after typing.
@@ -163,7 +179,7 @@ fn Game.perform(edit self, moves: [Move]) -> List<Text> {
     news.append(narrator.events(@rehearsal))
   }
 
-  if @rehearsal.status() is :won and @number == @act.scenes().size {
+  if @rehearsal.status() is :won and @number == @act.scenes().size and @has_own_delay() {
     news.append(lines_of(@act.epilogue()))
   }
 
@@ -180,6 +196,17 @@ fn Game.rewind(edit self, beats: Int) -> List<Text> {
   taken = min(beats, @rehearsal.beat())
   @rehearsal.rewind_to(@rehearsal.beat() - taken)
   @picture(["Rewound {taken.with_noun("beat", "beats")}."])
+}
+
+fn Game.choose_delay(edit self, delay: Delay) -> List<Text> {
+  must_depend_on_timing = @act is :second and @number >= 3
+
+  // In the game's scenes, only the free moves on added beats can rule a delay out.
+  script = retiming.with_delay(@scene.script, delay, must_depend_on_timing)
+    else return ["That delay would leave over 1,000 ways to win this scene. Try a shorter one."]
+
+  @rehearsal = Rehearsal(script)
+  @opening()
 }
 
 // While the scene can be won, a hint names a move that keeps it so. Otherwise it names the beat

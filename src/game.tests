@@ -1,4 +1,5 @@
 import ./helpers { letters_of }
+import ./model { cues_with_delay }
 
 fn Game.reply(edit self, line: Str) -> Text {
   :say(lines) = @respond(line) else panic("the player left")
@@ -82,18 +83,18 @@ test "nothing follows the highest number" {
   expect game.reply("next") == "That was the very last scene."
 }
 
-fn last_word(reply: Str) -> Text {
-  word = reply.words().last() else panic("the reply is empty")
-  word.trim_suffix(".")
-}
+fn last_word(reply: Str) -> Text { reply.words().last() else panic("the reply is empty") }
+
+// A hint ends with a full stop, whereas a dot at the end of an answer is a pause.
+fn hinted(hint: Str) -> Text { last_word(hint.trim_suffix(".")) }
 
 test "doing as the prompter says wins any scene, even after a bad start" {
   var game = Game(each(1..=10), each(Act.all))
   _ = game.reply("dldldldldl")
   for _ in 0..=game.rehearsal.script.length() {
     hint = game.reply("hint")
-    if hint.contains("rewind") { _ = game.reply("rewind {last_word(hint)}") }
-    if hint.contains("Try") { _ = game.reply(last_word(hint)) }
+    if hint.contains("rewind") { _ = game.reply("rewind {hinted(hint)}") }
+    if hint.contains("Try") { _ = game.reply(hinted(hint)) }
   }
 
   expect game.reply("hint").starts_with("Curtain!")
@@ -151,7 +152,7 @@ test "every line fits in 80 columns" {
   }
 }
 
-type Typed = step(Move) | back(Positive) | word(Word) | act(Act) | noise(Text)
+type Typed = step(Move) | back(Positive) | word(Word) | act(Act) | delay(Delay) | noise(Text)
 type Word = restart | hint | answer | look | next
 
 // Each `next` may improvise a scene, and hundreds of those would run out of time.
@@ -166,6 +167,7 @@ test "whatever is typed, the scene can still be won from the top" (session: Sess
       :back(beats) => "rewind {beats}"
       :word(word) => "{word.name}"
       :act(act) => "act {Int(act) + 1}"
+      :delay(delay) => "delay {delay}"
       :noise(text) => text
     })
   }
@@ -246,4 +248,83 @@ fn Game.expect_rewind(edit self, count: Int) {
   } else {
     @expect_news(reply, ["Rewound {taken.with_noun("beat", "beats")}."])
   }
+}
+
+test "help lists the delay command" {
+  var game = Game(1)
+  expect game.reply("help").contains("\n  delay N ")
+}
+
+test "a delay goes to the top of the scene, even if it's the current one, and shows it as look does" {
+  var game = Game(1, each(Act.all))
+  line = "delay {each(1..=6)}"
+  shown = game.reply(line)
+  _ = game.reply("r")
+  expect game.reply(line) == shown and game.rehearsal.moves.is_empty()
+  expect game.reply("look") == shown
+}
+
+test "choosing a scene or an act goes back to the scene's own delay" {
+  var game = Game(1)
+  _ = game.reply("delay 4")
+  (line, number, act) = each(
+    ("scene 1", 1, Act.first),
+    ("next", 2, Act.first),
+    ("act 1", 1, Act.first),
+    ("act 2", 1, Act.second),
+  )
+  _ = game.reply(line)
+  expect game == Game(number, act)
+}
+
+type Delays = List<Delay> where it.size <= 6
+
+test "after any delays, the scene's own gives just the scene that it began as" (
+  act: Act,
+  number: Written,
+  delays: Delays,
+) {
+  var game = Game(number, act)
+  fresh = copy game
+  for delay in delays {
+    _ = game.reply("delay {delay}")
+    _ = game.reply("r")
+  }
+
+  _ = game.reply("delay {fresh.rehearsal.script.staging.delay}")
+  expect game == fresh
+}
+
+test "a refused delay gets one line, and keeps the moves and the delay that was chosen" {
+  var game = Game(4, :second)
+  _ = game.reply(each("look", "delay 3"))
+  _ = game.reply("r.r")
+  before = copy game
+  expect game.reply("delay 7") == "Say how late, from 1 to 6, as in: delay 3"
+  expect game.reply("delay 6")
+    == "That delay would leave over 1,000 ways to win this scene. Try a shorter one."
+  expect game == before
+}
+
+test "an act's closing words need the scene's own delay" {
+  (number, act, own_delay) = each((8, Act.first, 5), (6, Act.second, 4))
+  var game = Game(number, act)
+  for delay in 1..=6 {
+    _ = game.reply("delay {delay}")
+    reply = game.reply(last_word(game.reply("answer")))
+    expect reply.contains("Curtain!") and reply.contains(act.epilogue()) == (delay == own_delay)
+  }
+}
+
+test "the written scenes take every delay but one, and hints then win them" {
+  act = each(Act.all)
+  var game = Game(each(1..=act.scenes().size), act)
+  delay = each(1..=6)
+  is_refused = game.reply("delay {delay}").starts_with("That delay")
+  expect is_refused == (act is :second and game.number == 4 and delay == 6)
+  if is_refused { return }
+
+  expect game.rehearsal.script.cues == cues_with_delay(game.scene.script, delay)
+  for _ in 0..game.rehearsal.script.length() { _ = game.reply(hinted(game.reply("hint"))) }
+  expect game.rehearsal.status() == :won
 }
