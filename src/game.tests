@@ -1,5 +1,5 @@
 import ./helpers { letters_of }
-import ./model { cues_with_delay }
+import ./model { cues_with_delay, wins_by_lighting }
 
 fn Game.reply(edit self, line: Str) -> Text {
   :say(lines) = @respond(line) else panic("the player left")
@@ -327,4 +327,17 @@ test "the written scenes take every delay but one, and hints then win them" {
   expect game.rehearsal.script.cues == cues_with_delay(game.scene.script, delay)
   for _ in 0..game.rehearsal.script.length() { _ = game.reply(hinted(game.reply("hint"))) }
   expect game.rehearsal.status() == :won
+}
+
+test "by the plain model, act 2 depends on timing with any delay, and a refusal tells the truth" {
+  set_time_limit(120s)
+  var game = Game(each(3, 4, 7, 8), :second)
+  delay = each(1..=6)
+  if game.reply("delay {delay}").contains("over 1,000 ways") {
+    loose = retiming.with_delay(game.scene.script, delay) else panic("the scene can't be won")
+    expect wins_by_lighting(loose).2 > 1000
+  } else {
+    (dark, lit, scripted) = wins_by_lighting(game.rehearsal.script)
+    expect dark == 0 and lit == 0 and 1 <= scripted <= 1000
+  }
 }

@@ -2,6 +2,7 @@
 // shares none of the game's code for moving, blocking or delaying.
 import ./helpers { beats_of, each_written_script, lamp_of, script_around_lamps, staging_of }
 import ./rehearsal { Rehearsal }
+import ./retiming
 import ./script { Call, Cue, Script }
 import ./stage { Move, Role, Spot, Stage }
 import ./staging { Lamp, Staging }
@@ -151,6 +152,12 @@ pub fn compare_written_scenes(compare: fn(Rehearsal, Model)) {
   for beat in 0..=script.length() {
     compare_beats(script, script.performance[..beat] + List.filled(script.length(), stray), compare)
   }
+}
+
+// Plays the answer to every written scene, with every delay that the player can choose.
+pub fn compare_chosen_delays(compare: fn(Rehearsal, Model)) {
+  script = retiming.with_delay(each_written_script(), each(1..=6)) else panic("a delay was refused")
+  compare_beats(script, script.performance, compare)
 }
 
 type Delay = Int where 0 <= it <= 6

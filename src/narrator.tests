@@ -1,5 +1,7 @@
 import ./helpers { corridor, crossing, rehearsed }
-import ./model { LampSketch, Model, Sketch, compare_written_scenes, letter_at }
+import ./model {
+  LampSketch, Model, Sketch, compare_chosen_delays, compare_written_scenes, letter_at,
+}
 import ./prompter
 import ./script { Script }
 
@@ -40,6 +42,10 @@ test "the player is told when the shadow will copy the next move" {
 
 test "the narrator tells the truth on every beat of the written scenes" {
   compare_written_scenes(expect_true_story)
+}
+
+test "the narrator tells the truth on every beat with a chosen delay" {
+  compare_chosen_delays(expect_true_story)
 }
 
 test "the narrator tells the truth on every beat of a generated script" (sketch: Sketch) {

@@ -1,5 +1,7 @@
 import ./helpers { corridor, crossing, moves_of, rehearsed, staging_of }
-import ./model { LampSketch, Model, Sketch, compare_written_scenes, letter_at }
+import ./model {
+  LampSketch, Model, Sketch, compare_chosen_delays, compare_written_scenes, letter_at,
+}
 import ./script { Call }
 
 fn drawn_after(script: Script, letters: Str) -> Text { draw(rehearsed(script, letters)).join("\n") }
@@ -66,6 +68,10 @@ test "a lamp shows on its square, and in a row of its own" {
 
 test "the picture is true on every beat of the written scenes" {
   compare_written_scenes(expect_true_picture)
+}
+
+test "the picture is true on every beat with a chosen delay" {
+  compare_chosen_delays(expect_true_picture)
 }
 
 test "the picture is true on every beat of a generated script" (sketch: Sketch) {
