@@ -47,6 +47,14 @@ fn command_in(words: [Str]) -> Command {
   claim (succeeds and result is :act(:second)) == (words is ["act", "2"])
   claim if words is ["act", ..] and words is not ["act", "1" | "2"] { fails Mistake.bad_act }
 
+  claim if words is ["delay", ..] {
+    if words is [_, word] and delay_in(word) is some(delay) {
+      succeeds and result == :delay(delay)
+    } else {
+      fails Mistake.bad_delay
+    }
+  }
+
   // No command's name can be spelled with moves, so a line of moves is never taken for one.
   claim if not words.is_empty() and moves_in(words) is some(moves) {
     succeeds and result == :moves(moves)
@@ -57,6 +65,7 @@ fn command_in(words: [Str]) -> Command {
   // Nobody loses their moves without asking to, by name.
   claim if succeeds and result is :rewind(_) { words is ["rewind" | "z"] | ["rewind" | "z", _] }
   claim if succeeds and result is :scene(_) { words is ["scene", _] }
+  claim if succeeds and result is :delay(_) { words is ["delay", _] }
   claim (succeeds and result is :restart) == (words is ["restart"])
   claim (succeeds and result is :next) == (words is ["next" | "n"])
   claim (succeeds and result is :quit) == (words is ["quit" | "q"])
@@ -94,6 +103,9 @@ fn positive(word: Str) -> Positive? {
 }
 
 fn delay_in(word: Str) -> Delay? {
+  claim (result is not none) == (word is "1" | "2" | "3" | "4" | "5" | "6")
+  claim if result is some(delay) { word[0] == '0' + delay }
+
   [digit] = word.bytes else return none
   Delay.of(Int(digit) - '0')
 }

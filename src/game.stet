@@ -38,6 +38,9 @@ const help = """
 pub type Game { act: Act, number: Positive, scene: Scene, rehearsal: Rehearsal }
   claim if @rehearsal.script.staging.delay == @scene.script.staging.delay {
     @rehearsal.script == @scene.script
+  } else {
+    retiming.is_retimed(@scene.script, @rehearsal.script)
+      and if @act is :second and @number >= 3 { needs_timing(@rehearsal.script) }
   }
 
 pub type Reply = say(List<Text>) | leave
@@ -66,11 +69,14 @@ pub fn Game.welcome(self) -> List<Text> {
     + @opening()
 }
 
-// Whether the game is in the same scene as it was, with these moves played.
+spec fn is_same_scene(before: Game, after: Game) -> Bool {
+  after.act == before.act and after.number == before.number and after.scene == before.scene
+}
+
+// Whether the game is in the same scene as it was, with the same delay, and these moves played.
 spec fn has_moves(before: Game, after: Game, moves: [Move]) -> Bool {
-  after.act == before.act
-    and after.number == before.number
-    and after.scene == before.scene
+  is_same_scene(before, after)
+    and after.rehearsal.script == before.rehearsal.script
     and after.rehearsal.moves == moves
 }
 
@@ -91,7 +97,14 @@ spec fn is_at_top(game: Game, number: Int, act: Act) -> Bool {
   game.act == act
     and game.number == number
     and game.scene == scene_numbered(game.number, act)
+    and game.rehearsal.script == game.scene.script
     and game.rehearsal.moves.is_empty()
+}
+
+spec fn has_taken_delay(before: Game, after: Game, delay: Int) -> Bool {
+  is_same_scene(before, after)
+    and after.rehearsal.script.staging.delay == delay
+    and after.rehearsal.moves.is_empty()
 }
 
 spec fn has_obeyed(before: Game, after: Game, order: Command) -> Bool {
@@ -101,7 +114,9 @@ spec fn has_obeyed(before: Game, after: Game, order: Command) -> Bool {
     :restart => has_moves(before, after, [])
     :scene(number) => is_at_top(after, number, before.act)
     :act(act) => is_at_top(after, 1, act)
-    :delay(_) => after == before or has_moves(before, after, [])
+    :delay(delay) if delay == before.scene.script.staging.delay =>
+      has_taken_delay(before, after, delay)
+    :delay(delay) => has_taken_delay(before, after, delay) or after == before
     :next if before.number < Int.max_value() => is_at_top(after, before.number + 1, before.act)
     :next | :look | :hint | :answer | :scenes | :help | :quit => after == before
   }
@@ -119,6 +134,12 @@ pub fn Game.respond(edit self, line: Str) -> Reply {
 
   claim if command.parse(line) returns :answer {
     result is :say([words]) and is_true_answer(@rehearsal.script, words)
+  }
+
+  // A delay is either taken and shown, or refused in one line with nothing changed.
+  claim if command.parse(line) returns :delay(delay) {
+    result is :say(lines)
+      and if lines.size == 1 { self == old self } else { has_taken_delay(old self, self, delay) }
   }
 
   order = command.parse(line) catch mistake { return :say(lines_of(mistake.message)) }
@@ -199,6 +220,9 @@ fn Game.rewind(edit self, beats: Int) -> List<Text> {
 }
 
 fn Game.choose_delay(edit self, delay: Delay) -> List<Text> {
+  claim if result.size == 1 { self == old self } else { has_taken_delay(old self, self, delay) }
+  claim if delay == @scene.script.staging.delay { result.size > 1 }
+
   must_depend_on_timing = @act is :second and @number >= 3
 
   // In the game's scenes, only the free moves on added beats can rule a delay out.

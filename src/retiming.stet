@@ -1,12 +1,48 @@
 // Fits a script to another delay.
 import ./prompter
-import ./script { Call, Cue, Script, lamps_fit, max_length }
+import ./script { Call, Cue, Script, lamps_fit, max_length, needs_timing }
 import ./stage { Move }
 import ./staging { Lamp, Staging }
+
+// The difference between two delays, each of which is a Size.
+type Shift = Int where -(1 << 56) <= it <= 1 << 56
+
+// Whether this is the same script, but for what a change of delay has to change.
+pub spec fn is_retimed(own: Script, script: Script) -> Bool {
+  script.staging.stage == own.staging.stage
+    and script.staging.lamps.map(lamp => lamp.squares)
+      == own.staging.lamps.map(lamp => lamp.squares)
+    and are_moved(own.cues, script.cues, script.staging.delay - own.staging.delay)
+    and script.cues.last()?.beat == script.performance.size
+    and every index, move in script.performance {
+      move == if index < own.performance.size { own.performance[index] } else { Move.pause }
+    }
+}
+
+// Whether these are the same cues, listed by beat, with the shadow's this many beats later.
+spec fn are_moved(before: [Cue], after: [Cue], shift: Int) -> Bool {
+  after.size == before.size
+    and after.is_sorted_by(cue => cue.beat)
+    and before.all(cue => after.any(moved => is_moved(cue, moved, shift)))
+    and after.all(moved => before.any(cue => is_moved(cue, moved, shift)))
+}
+
+spec fn is_moved(before: Cue, after: Cue, shift: Int) -> Bool {
+  after.role == before.role
+    and after.mark == before.mark
+    and after.beat - before.beat == if before.role is :actor { 0 } else { shift }
+}
 
 // The lamps keep their beats if they can, and otherwise move as the shadow's cues do. Returns none
 // if neither gives a script that its performance wins, and that depends on timing if it has to.
 pub fn with_delay(own: Script, delay: Size, must_depend_on_timing: Bool = false) -> Script? {
+  claim if delay == own.staging.delay { result == own }
+  claim if delay != own.staging.delay and result is some(script) {
+    script.staging.delay == delay
+      and is_retimed(own, script)
+      and if must_depend_on_timing { needs_timing(script) }
+  }
+
   if delay == own.staging.delay { return own }
   for lamp_shift in [0, delay - own.staging.delay] {
     script = retimed(own, delay, lamp_shift) else continue
@@ -18,11 +54,11 @@ pub fn with_delay(own: Script, delay: Size, must_depend_on_timing: Bool = false)
 
 // The shadow's cues move with the delay, and the curtain falls on the last cue. Returns none unless
 // the script's own performance, with a pause for each added beat, still meets them all.
-fn retimed(own: Script, delay: Size, lamp_shift: Int) -> Script? {
+fn retimed(own: Script, delay: Size, lamp_shift: Shift) -> Script? {
+  claim if result is some(script) { script.staging.delay == delay and is_retimed(own, script) }
+
   cues = try moved_cues(own.cues, delay - own.staging.delay)
   length = (try cues.last()).beat
-  if length > max_length { return none }
-
   lamps = own.staging.lamps.map(lamp => moved_lamp(lamp, lamp_shift, length))
   staging = Staging { stage: own.staging.stage, delay, lamps }
   performance = List.filled_by(length, index => own.performance.get(index) else Move.pause)
@@ -33,18 +69,20 @@ fn retimed(own: Script, delay: Size, lamp_shift: Int) -> Script? {
   if script.cues == cues { script } else { none }
 }
 
-// Cues that land on one beat keep their order. Returns none if any would come before beat 1.
-fn moved_cues(cues: [Cue], shift: Int) -> List<Cue>? {
-  if cues.any(cue => moved_beat(cue, shift) < 1) { return none }
+// Cues that land on one beat keep their order. Returns none if any lands where no script reaches.
+fn moved_cues(cues: [Cue], shift: Shift) -> List<Cue>? {
+  claim if result is some(moved) { are_moved(cues, moved, shift) }
+
+  if not cues.all(cue => 1 <= moved_beat(cue, shift) <= max_length) { return none }
   cues.map(cue => Cue { ..cue, beat: moved_beat(cue, shift) }).sorted_by(cue => cue.beat)
 }
 
-fn moved_beat(cue: Cue, shift: Int) -> Int {
+fn moved_beat(cue: Cue, shift: Shift) -> Int {
   if cue.role is :shadow { cue.beat + shift } else { cue.beat }
 }
 
 // Drops any lit beat that would fall before beat 1, or after the curtain.
-fn moved_lamp(lamp: Lamp, shift: Int, length: Size) -> Lamp {
+fn moved_lamp(lamp: Lamp, shift: Shift, length: Size) -> Lamp {
   kept = lamp.beats.filter(beat => 1 - shift <= beat <= length - shift)
   Lamp { squares: lamp.squares, beats: kept.map(beat => beat + shift) }
 }

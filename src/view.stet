@@ -218,6 +218,11 @@ pub proof fn a_lamp_blocks_when_its_row_says(script: Script, from: Spot, move: M
 }
 
 fn waiting_line(rehearsal: Rehearsal) -> Text {
+  // It gives the very delay by which the shadow moves.
+  claim result.starts_with(
+    "Waiting for the shadow ({rehearsal.script.staging.delay.with_noun("beat", "beats")} late): "
+  )
+
   staging = rehearsal.script.staging
   names = staging.waiting(rehearsal.moves).map(move => "{move.name}")
   queue: Text = if names.is_empty() { "nothing" } else { names.join(", ") }
