@@ -18,3 +18,26 @@ The first two bear on the open questions in NOTES.md.
    - Staying put can remove the puzzle. After `act 2` and `delay 4`, the lamp is out before the shadow's first move, and `rrrr.ur..` wins "Wait for the Blackout" without waiting for it.
    - A refusal's "over 1,000 ways" is sometimes true only of the moved lamps (40 of 947 refusals). `act 2`, `scene 13`, `delay 5` has 4,800 wins with them moved. With them left alone it has 575 and still depends on timing, though the first cast's answer loses.
 3. **Should a line of moves that's dropped whole say so?** NOTES.md says that the game counts the moves typed past a missed cue or the curtain, but it does so only on the line that got there. In scene 1, `lll` and then `rr` just repeats "Hold!", with no count. The tests expect this, so it may be the note that should change.
+
+## 2027-01-08, second review, at 9bcd3d2
+
+One small bug, outside play. None found in the rules.
+
+### Bug
+1. **`--help` prints a line of 97 columns.**
+   - Input: `tmp/main --help`, or `-h`, through a pipe or on a terminal 80 columns wide.
+   - Right answer: no line over 80 columns, by rule 12 in NOTES.md. The game's usage errors send the player to this page.
+   - What it did: printed "A stage puzzle in which your shadow repeats your moves several beats late. Type help in the game." on one line.
+
+### Tried, on the built program, where the first review didn't look
+- A real terminal: erasing, pasting several lines, Ctrl-D at and within a line, Ctrl-C, stopping and resuming, resizing, and hanging up. Also non-blocking pipes, input a byte at a time, a byte-order mark, no last newline, closed input or output, an empty environment, and operands. All were fine.
+- Older versions, built from 4a97edb, 5c4577f and c374be3. On 21,000 random lines for each act that they have, with scene numbers from the whole range, they print just what today's does. `help`, `scenes`, `next` and `delay` were left out.
+- A new model read the pictures of about 5,000 scenes of each act (the improvised ones to 4,000, and 1,000 large numbers) at all six delays. Every answer won, the cues moved rightly, act 2 depended on timing, and no line was over 80 columns. No lamp's row was left empty, and no delay was accepted above a refused one.
+- Doing just what `hint` says, after random moves, won each act's first 300 scenes at every accepted delay (3,042 games).
+- The slowest of each act's first 15,000 scenes opened in 93 ms. Peak memory was the same after 75,000 lines as after 4,000.
+
+### For the owner to decide
+The first review's three questions are still open.
+1. **Should a comma make `delay` a mistake?** `rr` and then `delay 3,` (or `delay,3`) takes the delay, and so drops the moves. The ticket refuses "any other form" of the line, and NOTES.md allows commas only between moves.
+2. **Should a lit lamp show when both performers stand on it?** After `act 2`, `scene 2` and `urrl..`, lamp 1 is lit and holds the shadow, but its square is `@1&`, just as if it were dark. README.md names this gap, and the lamp's row and the narrator are right.
+3. **Should an improvised scene be winnable by holding down one key?** `act 2`, `scene 2002` and twelve `r`s wins. So it goes in 13 of act 2's first 15,000 scenes, and in none of act 1's. They meet rule 10, and mending them would change scenes that are promised to stay the same.
