@@ -40,6 +40,7 @@ pub type Game { act: Act, number: Positive, scene: Scene, rehearsal: Rehearsal }
     @rehearsal.script == @scene.script
   } else {
     retiming.is_retimed(@scene.script, @rehearsal.script)
+      and retiming.is_same_puzzle(@scene.script, @rehearsal.script)
       and if @act is :second and @number >= 3 { needs_timing(@rehearsal.script) }
   }
 

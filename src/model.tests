@@ -20,6 +20,10 @@ pub data Model {
   lit: Map<Spot, Int> = Map(),
 }
 
+fn Model.at_top(stage: Stage) -> Model {
+  Model { walkers: [Walker { spot: stage.start(:actor) }, Walker { spot: stage.start(:shadow) }] }
+}
+
 fn Walker.attempt(edit self, stage: Stage, role: Role, move: Move, lit: Map<Spot, Int>) {
   if role is :shadow and move is not :pause and lit.get(@spot) is some(number) {
     @attempts.push(Attempt { move, obstacle: "lamp {number}", is_held: true })
@@ -123,6 +127,28 @@ pub fn cues_with_delay(own: Script, delay: Size) -> List<Cue> {
   cues
 }
 
+// A script's lamps with another delay, switched a beat at a time until the last cue.
+pub fn lamps_with_delay(own: Script, delay: Size) -> List<Lamp> {
+  curtain = cues_with_delay(own, delay).last()?.beat else 0
+  own.staging.lamps.map(lamp => {
+    switches = List.filled_by(curtain, at => lamp.beats.has(at + 1 - delay + own.staging.delay))
+    Lamp { ..lamp, beats: beats_of(switches) }
+  })
+}
+
+// Whether these moves meet each of a performer's cues, playing on past any that they miss.
+pub fn cues_met(script: Script, role: Role, moves: [Move]) -> List<Bool> {
+  var model = Model.at_top(script.staging.stage), met = List<Bool>()
+  for move in moves {
+    model.play(script.staging, move)
+    for cue in script.cues {
+      if cue.role == role and cue.beat == model.beat { met.push(not model.misses(cue)) }
+    }
+  }
+
+  met
+}
+
 pub fn letter_at(script: Script, spot: Spot) -> Char? {
   var marks = List<Spot>()
   for cue in script.cues { marks.push_unique(cue.mark) }
@@ -131,12 +157,7 @@ pub fn letter_at(script: Script, spot: Spot) -> Char? {
 
 // Plays the moves in the game and the model, and compares them at the top and after each beat.
 fn compare_beats(script: Script, moves: [Move], compare: fn(Rehearsal, Model)) {
-  var rehearsal = Rehearsal(script)
-  stage = script.staging.stage
-  var model = Model {
-    walkers: [Walker { spot: stage.start(:actor) }, Walker { spot: stage.start(:shadow) }],
-  }
-
+  var rehearsal = Rehearsal(script), model = Model.at_top(script.staging.stage)
   compare(rehearsal, model)
   for move in moves {
     if not rehearsal.play(move) { return }

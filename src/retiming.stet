@@ -1,6 +1,6 @@
 // Fits a script to another delay.
 import ./prompter
-import ./script { Call, Cue, Script, lamps_fit, max_length, needs_timing }
+import ./script { Call, Cue, Script, lamps_fit, max_length, meets, needs_timing }
 import ./stage { Move }
 import ./staging { Lamp, Staging }
 
@@ -9,14 +9,34 @@ type Shift = Int where -(1 << 56) <= it <= 1 << 56
 
 // Whether this is the same script, but for what a change of delay has to change.
 pub spec fn is_retimed(own: Script, script: Script) -> Bool {
+  shift = script.staging.delay - own.staging.delay
   script.staging.stage == own.staging.stage
-    and script.staging.lamps.map(lamp => lamp.squares)
-      == own.staging.lamps.map(lamp => lamp.squares)
-    and are_moved(own.cues, script.cues, script.staging.delay - own.staging.delay)
+    and are_lamps_moved(own.staging.lamps, script.staging.lamps, shift, script.performance.size)
+    and are_moved(own.cues, script.cues, shift)
     and script.cues.last()?.beat == script.performance.size
     and every index, move in script.performance {
       move == if index < own.performance.size { own.performance[index] } else { Move.pause }
     }
+}
+
+// Whether any moves meet each cue of the one script just when they meet that cue of the other.
+pub spec fn is_same_puzzle(own: Script, script: Script) -> Bool {
+  shift = script.staging.delay - own.staging.delay
+  every cue in own.cues, moved in script.cues, moves: List<Move> {
+    if is_moved(cue, moved, shift) and max(cue.beat, moved.beat) <= moves.size {
+      meets(own.staging, moves, cue) == meets(script.staging, moves, moved)
+    }
+  }
+}
+
+// Whether these are the same lamps, lit this many beats later, and only from beat 1 to the curtain.
+spec fn are_lamps_moved(before: [Lamp], after: [Lamp], shift: Int, length: Int) -> Bool {
+  after.size == before.size and every index, lamp in after {
+    lamp.squares == before[index].squares and every beat: Int {
+      lamp.beats.has(beat)
+        == (1 <= beat <= length and any lit in before[index].beats { lit + shift == beat })
+    }
+  }
 }
 
 // Whether these are the same cues, listed by beat, with the shadow's this many beats later.
@@ -40,6 +60,7 @@ pub fn with_delay(own: Script, delay: Size, must_depend_on_timing: Bool = false)
   claim if delay != own.staging.delay and result is some(script) {
     script.staging.delay == delay
       and is_retimed(own, script)
+      and is_same_puzzle(own, script)
       and if must_depend_on_timing { needs_timing(script) }
   }
 

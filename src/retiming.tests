@@ -1,5 +1,7 @@
-import ./helpers { corridor, letters_of, moves_of, rehearsed, staging_of }
-import ./model { count_wins, cues_with_delay, wins_by_lighting }
+import ./helpers {
+  beats_of, corridor, lamp_of, letters_of, moves_of, rehearsed, script_around_lamps, staging_of,
+}
+import ./model { count_wins, cues_met, cues_with_delay, lamps_with_delay, wins_by_lighting }
 import ./play { Act }
 import ./stage { Role }
 
@@ -49,6 +51,35 @@ test "a script without lamps takes any delay, and has the plain model's cues" (
   expect script.cues == cues_with_delay(own, delay)
   expect script.cues.last()?.beat == script.length()
   expect rehearsed(script, letters_of(performance[..script.length()])).status() == :won
+}
+
+test "another delay has the plain model's lamps, and the same moves meet the same cues" (
+  own_delay: Lateness,
+  delay: Lateness,
+  switches: [[Bool; 12]; 2],
+  performance: [Move; 12],
+  watched: [(Role, Made); 5],
+  moves: [Move; 12],
+) {
+  if delay == own_delay { return }
+  lamps: List<Lamp> = [
+    lamp_of([(1, 1)], beats_of(switches[0])),
+    lamp_of([(0, 2), (1, 3)], beats_of(switches[1])),
+  ]
+  staging = staging_of("@#..\n..&.\n.:..", own_delay, lamps)
+  calls = watched.map(((role, made)) => Call { role, beat: made + staging.lag(role) })
+
+  // The actor can't reach a lamp by beat 1, so there's always a cue for the curtain to fall on.
+  own = script_around_lamps(
+    staging,
+    performance,
+    [Call { role: :actor, beat: 1 }].list() + calls.sorted_by(call => call.beat),
+  )
+  script = with_delay(own, delay) else panic("the delay was refused")
+  expect script.staging.lamps == lamps_with_delay(own, delay)
+  for role in Role.all {
+    expect cues_met(script, role, moves) == cues_met(own, role, moves)
+  }
 }
 
 fn lamplit(number: Size) -> Script { Act.second.scenes()[number - 1].script }
