@@ -1,7 +1,6 @@
 # Notes
 
 ## Open questions about the spec
-- Should the lamps move with a chosen delay? The ticket doesn't name them, so they keep their beats where they can. But with most delays that would break rule 3 or 10, or the answer would lose, as with `delay 1` in act 2's first scene. Only then do they move as the shadow's cues do. Moving them always would be simpler, and would keep each puzzle the same.
 - Should rule 10's limit of 1,000 performances hold with a chosen delay? The ticket doesn't lift it, so it does. An added beat can multiply the winning performances by five, so act 2 refuses `delay 6` in scene 4, and most longer delays in its improvised scenes.
 
 ## Rules that must always hold
@@ -20,6 +19,7 @@
 13. My shadow is always exactly as late as the waiting line says.
 14. Whatever delays I've tried, choosing the scene's own gives me just the scene that I started with.
 15. A refused `delay` changes nothing, and I keep my moves.
+16. Another delay never changes the puzzle: the same moves meet or miss the same cues as at the scene's own delay.
 
 ## Other rules
 - The shadow copies a step even if I was blocked on it, and we may share a square.
@@ -30,7 +30,6 @@
 - The game opens in act 1. `act 1` and `act 2` go to the top of that act's first scene, even from within it. Any other line whose first word is `act`, even `act 02`, is a mistake.
 - `delay N` goes to the top of the scene even if N is already the delay. N is one digit, so `delay 03` and `delay +3` are mistakes.
 - With another delay, cues on one beat keep the order that they have at the scene's own, and marks are lettered afresh. One line, which says how to go back, replaces those under the title.
-- When lamps move with a delay, they all move, and a lit beat that would fall outside the scene is dropped.
 - Winning an act's last written scene with its own delay prints its closing words. Those of act 1, and each act's list of scenes, say how to reach the other act.
 - Act 2's written scenes grow harder, and at least one of the last four needs a pause. Its improvised scenes have two or three lamps, and no two of its first 200 scenes are the same.
 - Cues are judged after both performers have moved on that beat. Standing on a mark early or late counts for nothing.

@@ -1,8 +1,10 @@
 // Fits a script to another delay.
 import ./prompter
 import ./script { Call, Cue, Script, lamps_fit, max_length, meets, needs_timing }
-import ./stage { Move }
-import ./staging { Lamp, Staging }
+import ./stage { Move, Role, Spot }
+import ./staging { Lamp, Staging, is_lamplit, stands }
+
+part proofs/retiming
 
 // The difference between two delays, each of which is a Size.
 type Shift = Int where -(1 << 56) <= it <= 1 << 56
@@ -53,8 +55,8 @@ spec fn is_moved(before: Cue, after: Cue, shift: Int) -> Bool {
     and after.beat - before.beat == if before.role is :actor { 0 } else { shift }
 }
 
-// The lamps keep their beats if they can, and otherwise move as the shadow's cues do. Returns none
-// if neither gives a script that its performance wins, and that depends on timing if it has to.
+// Returns none unless the script's performance still wins it, and it depends on timing if it has
+// to.
 pub fn with_delay(own: Script, delay: Size, must_depend_on_timing: Bool = false) -> Script? {
   claim if delay == own.staging.delay { result == own }
   claim if delay != own.staging.delay and result is some(script) {
@@ -65,22 +67,21 @@ pub fn with_delay(own: Script, delay: Size, must_depend_on_timing: Bool = false)
   }
 
   if delay == own.staging.delay { return own }
-  for lamp_shift in [0, delay - own.staging.delay] {
-    script = retimed(own, delay, lamp_shift) else continue
-    if not must_depend_on_timing or prompter.depends_on_timing(script) { return script }
-  }
-
-  none
+  script = try retimed(own, delay)
+  proof the_puzzle_is_kept(own, script)
+  if not must_depend_on_timing or prompter.depends_on_timing(script) { script } else { none }
 }
 
-// The shadow's cues move with the delay, and the curtain falls on the last cue. Returns none unless
-// the script's own performance, with a pause for each added beat, still meets them all.
-fn retimed(own: Script, delay: Size, lamp_shift: Shift) -> Script? {
+// The shadow's cues and the lamps move with the delay, and the curtain falls on the last cue.
+// Returns none unless the script's own performance, with a pause for each added beat, still meets
+// them all.
+fn retimed(own: Script, delay: Size) -> Script? {
   claim if result is some(script) { script.staging.delay == delay and is_retimed(own, script) }
 
-  cues = try moved_cues(own.cues, delay - own.staging.delay)
+  shift = delay - own.staging.delay
+  cues = try moved_cues(own.cues, shift)
   length = (try cues.last()).beat
-  lamps = own.staging.lamps.map(lamp => moved_lamp(lamp, lamp_shift, length))
+  lamps = own.staging.lamps.map(lamp => moved_lamp(lamp, shift, length))
   staging = Staging { stage: own.staging.stage, delay, lamps }
   performance = List.filled_by(length, index => own.performance.get(index) else Move.pause)
   calls = cues.map(cue => Call { role: cue.role, beat: cue.beat })

@@ -46,7 +46,7 @@ test "a script without lamps takes any delay, and has the plain model's cues" (
   staging = staging_of("@.#.\n.:.&", own_delay)
   calls = watched.map(((role, made)) => Call { role, beat: made + staging.lag(role) })
   own = Script.from_performance(staging, performance, calls)
-  script = retimed(own, delay, lamp_shift: 0) else panic("the delay was refused")
+  script = retimed(own, delay) else panic("the delay was refused")
   expect script.staging == Staging { ..staging, delay }
   expect script.cues == cues_with_delay(own, delay)
   expect script.cues.last()?.beat == script.length()
@@ -89,13 +89,10 @@ fn lit_beats(number: Size, delay: Size) -> List<List<Int>> {
   script.staging.lamps.map(lamp => lamp.beats)
 }
 
-test "the lamps keep their beats if the answer still wins" {
-  expect lit_beats(1, each(2..=6)) == [[3, 4]]
-  expect lit_beats(3, 1) == [[4, 5]]
-}
-
-test "the lamps move with the shadow if the scene would be lost, or its answer would" {
-  expect lit_beats(1, 1) == [[2, 3]]
+test "the lamps move as the shadow's cues do" {
+  delay = each(1..=6)
+  expect lit_beats(1, delay) == [[delay + 1, delay + 2]]
+  expect lit_beats(3, 1) == [[3, 4]]
   expect lit_beats(2, 2) == [[5, 6, 7], [3, 4, 8]]
   expect lit_beats(2, 6) == [[9, 10, 11], [7, 8, 12]]
 }
