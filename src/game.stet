@@ -115,9 +115,7 @@ spec fn has_obeyed(before: Game, after: Game, order: Command) -> Bool {
     :restart => has_moves(before, after, [])
     :scene(number) => is_at_top(after, number, before.act)
     :act(act) => is_at_top(after, 1, act)
-    :delay(delay) if delay == before.scene.script.staging.delay =>
-      has_taken_delay(before, after, delay)
-    :delay(delay) => has_taken_delay(before, after, delay) or after == before
+    :delay(delay) => has_taken_delay(before, after, delay)
     :next if before.number < Int.max_value() => is_at_top(after, before.number + 1, before.act)
     :next | :look | :hint | :answer | :scenes | :help | :quit => after == before
   }
@@ -137,11 +135,8 @@ pub fn Game.respond(edit self, line: Str) -> Reply {
     result is :say([words]) and is_true_answer(@rehearsal.script, words)
   }
 
-  // A delay is either taken and shown, or refused in one line with nothing changed.
-  claim if command.parse(line) returns :delay(delay) {
-    result is :say(lines)
-      and if lines.size == 1 { self == old self } else { has_taken_delay(old self, self, delay) }
-  }
+  // A delay is always taken, and is shown as `look` would show it.
+  claim if command.parse(line) returns :delay(_) { result is :say(lines) and lines == @opening() }
 
   order = command.parse(line) catch mistake { return :say(lines_of(mistake.message)) }
   :say(match order {
@@ -221,8 +216,7 @@ fn Game.rewind(edit self, beats: Int) -> List<Text> {
 }
 
 fn Game.choose_delay(edit self, delay: Delay) -> List<Text> {
-  claim if result.size == 1 { self == old self } else { has_taken_delay(old self, self, delay) }
-  claim if delay == @scene.script.staging.delay { result.size > 1 }
+  claim has_taken_delay(old self, self, delay) and result == @opening()
 
   must_depend_on_timing = @act is :second and @number >= 3
 
