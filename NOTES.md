@@ -1,7 +1,7 @@
 # Notes
 
 ## Open questions about the spec
-- Should rule 10's limit of 1,000 performances hold with a chosen delay? The ticket doesn't lift it, so it does. An added beat can multiply the winning performances by five, so act 2 refuses `delay 6` in scene 4, and most longer delays in its improvised scenes.
+None.
 
 ## Rules that must always hold
 1. My shadow tries exactly my moves, in order, the stated number of beats late. A blocked move is used up, and never tried again.
@@ -13,12 +13,12 @@
 7. A hint never leads me into a dead end, or sends me further back than I need to go, with lamps or without.
 8. My moves are played in the order that I type them, `rewind N` takes back just N beats, and a question or a mistake changes nothing.
 9. A lamp stops or holds my shadow exactly on the beats that its row shows lit, and never stops me. A pause is never blocked.
-10. From its third scene on, act 2 depends on timing, with any delay: a scene can't be won if its lamps all stay dark, nor if they all stay lit, and at most 1,000 performances win it.
+10. From its third scene on, act 2 depends on timing, with any delay: a scene can't be won if its lamps all stay dark, nor if they all stay lit. At its own delay, at most 1,000 performances win it.
 11. A lamp covers at least one square, and none that has furniture, steady light, a mark, a starting performer or another lamp. It's dark at the top of the scene.
 12. No line that the game prints is over 80 columns.
 13. My shadow is always exactly as late as the waiting line says.
 14. Whatever delays I've tried, choosing the scene's own gives me just the scene that I started with.
-15. A refused `delay` changes nothing, and I keep my moves.
+15. Every delay from 1 to 6 is accepted, in every scene. Any other form of `delay` changes nothing, and I keep my moves.
 16. Another delay never changes the puzzle: the same moves meet or miss the same cues as at the scene's own delay.
 
 ## Other rules

@@ -6,7 +6,7 @@ import ./play { Act, Scene }
 import ./prompter
 import ./rehearsal { Rehearsal }
 import ./retiming
-import ./script { Script, is_winnable, needs_timing, wins }
+import ./script { Script, is_winnable, needs_its_lamps, needs_timing, wins }
 import ./stage { Move }
 import ./view
 
@@ -41,8 +41,10 @@ pub type Game { act: Act, number: Positive, scene: Scene, rehearsal: Rehearsal }
   } else {
     retiming.is_retimed(@scene.script, @rehearsal.script)
       and retiming.is_same_puzzle(@scene.script, @rehearsal.script)
-      and if @act is :second and @number >= 3 { needs_timing(@rehearsal.script) }
   }
+  claim if needs_its_lamps(@scene.script) { needs_its_lamps(@rehearsal.script) }
+  // `play.is_second_act_timed` says the same of the written scenes, from the third on.
+  claim if @act is :second and @number >= 7 { needs_timing(@scene.script) }
 
 pub type Reply = say(List<Text>) | leave
 
@@ -218,13 +220,7 @@ fn Game.rewind(edit self, beats: Int) -> List<Text> {
 fn Game.choose_delay(edit self, delay: Delay) -> List<Text> {
   claim has_taken_delay(old self, self, delay) and result == @opening()
 
-  must_depend_on_timing = @act is :second and @number >= 3
-
-  // In the game's scenes, only the free moves on added beats can rule a delay out.
-  script = retiming.with_delay(@scene.script, delay, must_depend_on_timing)
-    else return ["That delay would leave over 1,000 ways to win this scene. Try a shorter one."]
-
-  @rehearsal = Rehearsal(script)
+  @rehearsal = Rehearsal(retiming.with_delay(@scene.script, delay))
   @opening()
 }
 

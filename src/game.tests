@@ -1,5 +1,5 @@
 import ./helpers { letters_of }
-import ./model { cues_with_delay, wins_by_lighting }
+import ./model { cues_with_delay, lamps_with_delay, wins_by_lighting }
 
 fn Game.reply(edit self, line: Str) -> Text {
   :say(lines) = @respond(line) else panic("the player left")
@@ -301,8 +301,6 @@ test "a refused delay gets one line, and keeps the moves and the delay that was 
   _ = game.reply("r.r")
   before = copy game
   expect game.reply("delay 7") == "Say how late, from 1 to 6, as in: delay 3"
-  expect game.reply("delay 6")
-    == "That delay would leave over 1,000 ways to win this scene. Try a shorter one."
   expect game == before
 }
 
@@ -316,28 +314,25 @@ test "an act's closing words need the scene's own delay" {
   }
 }
 
-test "the written scenes take every delay but one, and hints then win them" {
+test "the written scenes take every delay, and hints then win them" {
   act = each(Act.all)
   var game = Game(each(1..=act.scenes().size), act)
   delay = each(1..=6)
-  is_refused = game.reply("delay {delay}").starts_with("That delay")
-  expect is_refused == (act is :second and game.number == 4 and delay == 6)
-  if is_refused { return }
-
+  _ = game.reply("delay {delay}")
   expect game.rehearsal.script.cues == cues_with_delay(game.scene.script, delay)
+  expect game.rehearsal.script.staging.lamps == lamps_with_delay(game.scene.script, delay)
   for _ in 0..game.rehearsal.script.length() { _ = game.reply(hinted(game.reply("hint"))) }
   expect game.rehearsal.status() == :won
 }
 
-test "by the plain model, act 2 depends on timing with any delay, and a refusal tells the truth" {
+test "by the plain model, act 2 needs its lamps with any delay, and has few wins with its own" {
   set_time_limit(120s)
   var game = Game(each(3, 4, 7, 8), :second)
   delay = each(1..=6)
-  if game.reply("delay {delay}").contains("over 1,000 ways") {
-    loose = retiming.with_delay(game.scene.script, delay) else panic("the scene can't be won")
-    expect wins_by_lighting(loose).2 > 1000
-  } else {
-    (dark, lit, scripted) = wins_by_lighting(game.rehearsal.script)
-    expect dark == 0 and lit == 0 and 1 <= scripted <= 1000
-  }
+  _ = game.reply("delay {delay}")
+  expect game.rehearsal.script.staging.delay == delay
+
+  (dark, lit, scripted) = wins_by_lighting(game.rehearsal.script)
+  expect dark == 0 and lit == 0 and scripted >= 1
+  if delay == game.scene.script.staging.delay { expect scripted <= 1000 }
 }

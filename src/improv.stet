@@ -3,6 +3,7 @@
 import random { Rng }
 import ./play { Scene }
 import ./prompter
+import ./retiming { takes_every_delay }
 import ./script { Call, Script, lamps_fit, needs_timing }
 import ./stage { Move, Role, Spot, Stage, Tile }
 import ./staging { Lamp, Staging }
@@ -30,6 +31,7 @@ pub fn scene(number: Int) -> Scene {
   title = random_title(edit rng)
   delay = rng.between(2, max_delay)
   scripts = List.filled_by(auditions, _ => audition(edit rng, delay))
+  prove every script in scripts { takes_every_delay(script) }
   Scene {
     title,
     direction,
@@ -68,6 +70,8 @@ fn merit(script: Script) -> (Size, Int) {
 fn audition(edit rng: Rng, delay: Size) -> Script {
   proved require delay <= max_delay
 
+  claim takes_every_delay(result)
+
   length = delay + rng.between(7, 9)
   calls = random_calls(edit rng, delay, length)
   Script.from_performance(
@@ -82,6 +86,7 @@ fn callback(edit rng: Rng, delay: Size) -> Script {
   proved require delay <= max_delay
 
   claim needs_timing(result) and 2 <= result.staging.lamps.size <= 3
+  claim takes_every_delay(result)
 
   loop {
     length = delay + rng.between(7, 9)

@@ -177,7 +177,7 @@ pub fn compare_written_scenes(compare: fn(Rehearsal, Model)) {
 
 // Plays the answer to every written scene, with every delay that the player can choose.
 pub fn compare_chosen_delays(compare: fn(Rehearsal, Model)) {
-  script = retiming.with_delay(each_written_script(), each(1..=6)) else panic("a delay was refused")
+  script = retiming.with_delay(each_written_script(), each(1..=6))
   compare_beats(script, script.performance, compare)
 }
 

@@ -1,9 +1,11 @@
 // The written play. Each scene is a performance and the beats to watch, and its marks follow.
+import ./prompter
+import ./retiming { takes_every_delay }
 import ./script { Call, Script, max_cues, max_length }
 import ./stage { Move, Spot, Stage }
 import ./staging { Lamp, Staging }
 
-pub data Scene { title: Text, direction: Text, script: Script }
+pub data Scene { title: Text, direction: Text, script: Script } where takes_every_delay(script)
 
 pub table Act | heading: Str   | way_to_other: Str {
   first       | "Scene"        | "For the second act, in which the lights change, type act 2."
@@ -126,7 +128,12 @@ const first_epilogue = """
 
   """
 
-// The first two scenes teach one rule each. The rest have to depend on timing, which a test checks.
+// The first two scenes teach one rule each. The rest have to depend on timing.
+const is_second_act_timed: Bool =
+  second_act[2..].all(scene => prompter.depends_on_timing(scene.script))
+
+claim is_second_act_timed
+
 const second_act: List<Scene> = [
   Scene {
     title: "Wait for the Blackout",

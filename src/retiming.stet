@@ -1,6 +1,8 @@
 // Fits a script to another delay.
-import ./prompter
-import ./script { Call, Cue, Script, lamps_fit, max_length, meets, needs_timing }
+import ./script {
+  Call, Cue, Script, has_room_for_lamps, has_stuck_lamps, is_lost_if_stuck, lamps_fit, max_cues,
+  max_lamps, max_length, meets, needs_its_lamps,
+}
 import ./stage { Move, Role, Spot }
 import ./staging { Lamp, Staging, is_lamplit, stands }
 
@@ -55,47 +57,64 @@ spec fn is_moved(before: Cue, after: Cue, shift: Int) -> Bool {
     and after.beat - before.beat == if before.role is :actor { 0 } else { shift }
 }
 
-// Returns none unless the script's performance still wins it, and it depends on timing if it has
-// to.
-pub fn with_delay(own: Script, delay: Size, must_depend_on_timing: Bool = false) -> Script? {
-  claim if delay == own.staging.delay { result == own }
-  claim if delay != own.staging.delay and result is some(script) {
-    script.staging.delay == delay
-      and is_retimed(own, script)
-      and is_same_puzzle(own, script)
-      and if must_depend_on_timing { needs_timing(script) }
-  }
-
-  if delay == own.staging.delay { return own }
-  script = try retimed(own, delay)
-  proof the_puzzle_is_kept(own, script)
-  if not must_depend_on_timing or prompter.depends_on_timing(script) { script } else { none }
+// Whether there's a cue for the curtain to fall on, and none would move where no script reaches.
+pub fn has_room(own: Script, delay: Size) -> Bool {
+  not own.cues.is_empty()
+    and own.cues.all(cue => 1 <= moved_beat(cue, delay - own.staging.delay) <= max_length)
 }
 
-// The shadow's cues and the lamps move with the delay, and the curtain falls on the last cue.
-// Returns none unless the script's own performance, with a pause for each added beat, still meets
-// them all.
-fn retimed(own: Script, delay: Size) -> Script? {
-  claim if result is some(script) { script.staging.delay == delay and is_retimed(own, script) }
+// A script that has room for the shortest delay and the longest has room for those between.
+pub fn takes_every_delay(own: Script) -> Bool { has_room(own, 1) and has_room(own, 6) }
+
+pub fn with_delay(own: Script, delay: Size) -> Script {
+  require has_room(own, delay)
+
+  claim result.staging.delay == delay
+  claim if delay == own.staging.delay {
+    result == own
+  } else {
+    is_retimed(own, result) and is_same_puzzle(own, result)
+  }
+
+  claim if needs_its_lamps(own) { needs_its_lamps(result) }
+
+  if delay == own.staging.delay { return own }
+  script = retimed(own, delay)
+  proof the_puzzle_is_kept(own, script)
+  proof stuck_lamps_still_lose(own, script, false)
+  proof stuck_lamps_still_lose(own, script, true)
+  script
+}
+
+// The shadow's cues and the lamps move with the delay, and the curtain falls on the last cue. The
+// performance gets a pause for each added beat.
+fn retimed(own: Script, delay: Size) -> Script {
+  require has_room(own, delay)
+
+  claim never panics
+  claim result.staging.delay == delay and is_retimed(own, result)
 
   shift = delay - own.staging.delay
-  cues = try moved_cues(own.cues, shift)
-  length = (try cues.last()).beat
+  cues = moved_cues(own.cues, shift)
+  length = cues[cues.size - 1].beat
   lamps = own.staging.lamps.map(lamp => moved_lamp(lamp, shift, length))
   staging = Staging { stage: own.staging.stage, delay, lamps }
   performance = List.filled_by(length, index => own.performance.get(index) else Move.pause)
   calls = cues.map(cue => Call { role: cue.role, beat: cue.beat })
-  if not lamps_fit(staging, performance, calls) { return none }
-
-  script = Script.from_performance(staging, performance, calls)
-  if script.cues == cues { script } else { none }
+  prove are_lamps_moved(own.staging.lamps, staging.lamps, shift, length)
+  proof the_marks_are_kept(own, staging, performance, cues)
+  proof the_lamps_have_room(own, staging, performance.size, cues)
+  proof room_means_lamps_fit(staging, performance, cues, calls)
+  Script.from_performance(staging, performance, calls)
 }
 
-// Cues that land on one beat keep their order. Returns none if any lands where no script reaches.
-fn moved_cues(cues: [Cue], shift: Shift) -> List<Cue>? {
-  claim if result is some(moved) { are_moved(cues, moved, shift) }
+// Cues that land on one beat keep their order.
+fn moved_cues(cues: [Cue], shift: Shift) -> List<Cue> {
+  require cues.all(cue => 1 <= moved_beat(cue, shift) <= max_length)
 
-  if not cues.all(cue => 1 <= moved_beat(cue, shift) <= max_length) { return none }
+  claim never panics
+  claim are_moved(cues, result, shift)
+
   cues.map(cue => Cue { ..cue, beat: moved_beat(cue, shift) }).sorted_by(cue => cue.beat)
 }
 
@@ -105,6 +124,8 @@ fn moved_beat(cue: Cue, shift: Shift) -> Int {
 
 // Drops any lit beat that would fall before beat 1, or after the curtain.
 fn moved_lamp(lamp: Lamp, shift: Shift, length: Size) -> Lamp {
+  claim never panics
+
   kept = lamp.beats.filter(beat => 1 - shift <= beat <= length - shift)
   Lamp { squares: lamp.squares, beats: kept.map(beat => beat + shift) }
 }

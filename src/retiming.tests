@@ -1,12 +1,12 @@
 import ./helpers {
   beats_of, corridor, lamp_of, letters_of, moves_of, rehearsed, script_around_lamps, staging_of,
 }
-import ./model { count_wins, cues_met, cues_with_delay, lamps_with_delay, wins_by_lighting }
+import ./model { cues_met, cues_with_delay, lamps_with_delay, wins_by_lighting }
 import ./play { Act }
 import ./stage { Role }
 
 fn corridor_with(delay: Size) -> (Text, Text) {
-  script = with_delay(corridor(), delay) else panic("the delay was refused")
+  script = with_delay(corridor(), delay)
   (script.cues.map(cue => "{cue.role.name} {cue.beat}").join(", "), letters_of(script.performance))
 }
 
@@ -29,9 +29,9 @@ test "the curtain comes earlier if the last cue does" {
 
 test "a cue can't move before beat 1, or past the longest script" {
   expect with_delay(solo("rr", 3), 2) == solo("r", 2)
-  expect with_delay(solo("rr", 3), 1) is none
+  expect not has_room(solo("rr", 3), 1)
   expect with_delay(solo("r".repeat(26), 1), 2) == solo("{"r".repeat(26)}.", 2)
-  expect with_delay(solo("r".repeat(26), 1), 3) is none
+  expect not has_room(solo("r".repeat(26), 1), 3)
 }
 
 type Lateness = Int where 1 <= it <= 6
@@ -46,7 +46,7 @@ test "a script without lamps takes any delay, and has the plain model's cues" (
   staging = staging_of("@.#.\n.:.&", own_delay)
   calls = watched.map(((role, made)) => Call { role, beat: made + staging.lag(role) })
   own = Script.from_performance(staging, performance, calls)
-  script = retimed(own, delay) else panic("the delay was refused")
+  script = retimed(own, delay)
   expect script.staging == Staging { ..staging, delay }
   expect script.cues == cues_with_delay(own, delay)
   expect script.cues.last()?.beat == script.length()
@@ -75,7 +75,7 @@ test "another delay has the plain model's lamps, and the same moves meet the sam
     performance,
     [Call { role: :actor, beat: 1 }].list() + calls.sorted_by(call => call.beat),
   )
-  script = with_delay(own, delay) else panic("the delay was refused")
+  script = with_delay(own, delay)
   expect script.staging.lamps == lamps_with_delay(own, delay)
   for role in Role.all {
     expect cues_met(script, role, moves) == cues_met(own, role, moves)
@@ -85,7 +85,7 @@ test "another delay has the plain model's lamps, and the same moves meet the sam
 fn lamplit(number: Size) -> Script { Act.second.scenes()[number - 1].script }
 
 fn lit_beats(number: Size, delay: Size) -> List<List<Int>> {
-  script = with_delay(lamplit(number), delay) else panic("the delay was refused")
+  script = with_delay(lamplit(number), delay)
   script.staging.lamps.map(lamp => lamp.beats)
 }
 
@@ -101,11 +101,7 @@ test "a lamp that comes earlier is still dark at the top of the scene" {
   expect lit_beats(6, 1) == [[2, 3, 8, 9], [4, 5, 10, 11], [1, 6, 7, 12, 13]]
 }
 
-test "a script that has to depend on timing may be won in 500 ways, but not in 2,500" {
-  tight = with_delay(lamplit(4), 5, must_depend_on_timing: true) else panic("the delay was refused")
-  expect wins_by_lighting(tight) == (0, 0, 500)
-
-  loose = with_delay(lamplit(4), 6) else panic("the delay was refused")
-  expect count_wins(loose, loose.staging.lamps) == 2500
-  expect with_delay(lamplit(4), 6, must_depend_on_timing: true) is none
+test "each added beat may multiply the ways to win, but stuck lamps still leave none" {
+  expect wins_by_lighting(with_delay(lamplit(4), 5)) == (0, 0, 500)
+  expect wins_by_lighting(with_delay(lamplit(4), 6)) == (0, 0, 2500)
 }

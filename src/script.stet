@@ -24,7 +24,7 @@ pub spec fn meets(staging: Staging, moves: [Move], cue: Cue) -> Bool {
 }
 
 // Whether each lamp has squares to itself, on bare floor where nobody starts or has a mark.
-spec fn has_room_for_lamps(staging: Staging, cues: [Cue]) -> Bool {
+pub spec fn has_room_for_lamps(staging: Staging, cues: [Cue]) -> Bool {
   every lamp in staging.lamps {
     lamp.squares.size > 0 and every spot in lamp.squares {
       staging.stage.tile(spot) == :floor
@@ -92,9 +92,14 @@ pub spec fn are_different_wins(script: Script, winners: [List<Move>]) -> Bool {
   }
 }
 
-// What act 2 asks of its scenes, from the third on.
+// What act 2 asks of its scenes from the third on, with any delay.
+pub spec fn needs_its_lamps(script: Script) -> Bool {
+  is_lost_if_stuck(script, false) and is_lost_if_stuck(script, true)
+}
+
+// What it asks of them with their own delay.
 pub spec fn needs_timing(script: Script) -> Bool {
-  is_lost_if_stuck(script, false) and is_lost_if_stuck(script, true) and has_few_wins(script)
+  needs_its_lamps(script) and has_few_wins(script)
 }
 
 // Whether the lamps would be in order, in a script made from this performance.

@@ -5,7 +5,7 @@ set -eu
 scenes="$(seq 200) 9223372036854775807"
 
 for act in 1 2; do
-  # Make a line for each try: the scene, the delay, the scene's own, and the answer or "refused".
+  # Make a line for each try: the scene, the delay and the answer. Stop if a delay isn't taken.
   # The list of scenes marks where one scene's tries begin.
   {
     echo "act $act"
@@ -17,28 +17,22 @@ for act in 1 2; do
   awk '
     /^==/ { scene = $0; sub(/:.*/, "", scene); sub(/.* /, "", scene) }
     /^Waiting/ { late = substr($5, 2) }
-    /^Any higher/ { own = late; delay = 0 }
-    /^That delay/ { refused = 1 }
+    /^Any higher/ { delay = 0 }
     /first cast/ {
-      if (++delay != late && !refused) exit 1
-      print scene, delay, own, (refused ? "refused" : $NF)
-      refused = 0
+      if (++delay != late) exit 1
+      print scene, delay, $NF
     }
   ' shown > tries
   test "$(wc -l < tries)" -eq 1206
 
-  # Only act 2 refuses any, from its third scene on, and only if it's longer than the scene's own.
-  test -z "$(awk -v act=$act '$4 == "refused" && (act == 1 || $1 < 3 || $2 <= $3)' tries)"
-
-  # The rest are won by their answers, and fit in 80 columns even with the longest waiting line.
-  grep -v refused tries > taken
+  # All are won by their answers, and fit in 80 columns even with the longest waiting line.
   {
     echo "act $act"
     awk '
       $1 != scene { scene = $1; print "scene " scene }
-      { print "delay " $2; print "rrrrrr"; print "restart"; print $4 }
-    ' taken
+      { print "delay " $2; print "rrrrrr"; print "restart"; print $3 }
+    ' tries
   } | "$PROGRAM" > out
-  test "$(grep -c '^Curtain!' out)" -eq "$(wc -l < taken)"
+  test "$(grep -c '^Curtain!' out)" -eq 1206
   test -z "$(awk 'length > 80' shown out)"
 done

@@ -95,3 +95,72 @@ proof fn the_puzzle_is_kept(own: Script, script: Script) {
     met_alike(own.staging, script.staging, cue, moved, moves, moves)
   }
 }
+
+// The script's own performance still meets every cue, with beats added or taken off at the end.
+proof fn the_marks_are_kept(own: Script, staging: Staging, performance: [Move], cues: [Cue]) {
+  spec shift = staging.delay - own.staging.delay
+
+  require staging.stage == own.staging.stage, are_moved(own.cues, cues, shift)
+  require are_lamps_moved(own.staging.lamps, staging.lamps, shift, performance.size)
+  require performance.size <= max_length, every cue in cues { cue.beat <= performance.size }
+  require every index in 0..min(performance.size, own.performance.size) {
+    performance[index] == own.performance[index]
+  }
+
+  claim every cue in cues { meets(staging, performance, cue) }
+
+  prove every cue in own.cues, moved in cues {
+    if is_moved(cue, moved, shift) { meets(staging, performance, moved) }
+  } by {
+    moved_lamps_are_lit_alike(own.staging, staging, performance.size, moved.beat - staging.delay)
+    met_alike(own.staging, staging, cue, moved, own.performance, performance)
+  }
+}
+
+proof fn the_lamps_have_room(own: Script, staging: Staging, length: Int, cues: [Cue]) {
+  spec shift = staging.delay - own.staging.delay
+
+  require staging.stage == own.staging.stage, are_moved(own.cues, cues, shift)
+  require are_lamps_moved(own.staging.lamps, staging.lamps, shift, length)
+
+  claim has_room_for_lamps(staging, cues)
+}
+
+proof fn room_means_lamps_fit(staging: Staging, performance: [Move], cues: [Cue], calls: [Call]) {
+  require performance.size <= max_length, cues.size <= max_cues, staging.lamps.size <= max_lamps
+  require calls == cues.map(cue => Call { role: cue.role, beat: cue.beat })
+  require has_room_for_lamps(staging, cues), every cue in cues { meets(staging, performance, cue) }
+  require every lamp in staging.lamps, beat in lamp.beats { 1 <= beat <= performance.size }
+
+  claim lamps_fit(staging, performance, calls)
+}
+
+// A win with stuck lamps at another delay would give one at the script's own.
+proof fn stuck_lamps_still_lose(own: Script, script: Script, are_lit: Bool) {
+  require is_retimed(own, script)
+
+  claim if is_lost_if_stuck(own, are_lit) { is_lost_if_stuck(script, are_lit) }
+
+  if not is_lost_if_stuck(own, are_lit) { return }
+  length = own.performance.size
+  beats = range_list(1, if are_lit { length + 1 } else { 1 })
+  lamps = own.staging.lamps.map(lamp => Lamp { squares: lamp.squares, beats })
+  own_stuck = Staging { ..own.staging, lamps }
+  prove every beat in 1..=beats.size { beats[beat - 1] == beat }
+  prove has_stuck_lamps(own, own_stuck, are_lit)
+  prove every stuck: Staging, moves: List<Move> {
+    if has_stuck_lamps(script, stuck, are_lit) and moves.size == script.performance.size {
+      any cue in script.cues { not meets(stuck, moves, cue) }
+    }
+  } by {
+    own_moves = (moves + own.performance)[..length]
+    prove any cue in own.cues { not meets(own_stuck, own_moves, cue) }
+    prove every cue in own.cues, moved in script.cues {
+      if is_moved(cue, moved, script.staging.delay - own.staging.delay) {
+        meets(own_stuck, own_moves, cue) == meets(stuck, moves, moved)
+      }
+    } by {
+      met_alike(own_stuck, stuck, cue, moved, own_moves, moves)
+    }
+  }
+}
