@@ -91,6 +91,14 @@ spec fn has_played(before: Game, after: Game, typed: [Move]) -> Bool {
     and (count == typed.size or after.rehearsal.status() is not :running)
 }
 
+// Whether the reply says how many of the typed moves weren't played, if any.
+spec fn counts_the_dropped(before: Game, after: Game, typed: [Move], lines: [Text]) -> Bool {
+  dropped = before.rehearsal.moves.size + typed.size - after.rehearsal.moves.size
+  if 0 < dropped <= Int.max_value() {
+    lines.has("Left unplayed: {dropped.with_noun("move", "moves")}.")
+  }
+}
+
 spec fn has_rewound(before: Game, after: Game, beats: Int) -> Bool {
   moves = before.rehearsal.moves
   beats >= 0 and has_moves(before, after, moves[..max(moves.size - beats, 0)])
@@ -129,6 +137,10 @@ pub fn Game.respond(edit self, line: Str) -> Reply {
   }
 
   claim if command.parse(line) fails _ { self == old self and result is :say(_) }
+  claim if command.parse(line) returns :moves(typed) {
+    result is :say(lines) and counts_the_dropped(old self, self, typed, lines)
+  }
+
   claim if command.parse(line) returns :hint and @rehearsal.status() is not :won {
     result is :say([words]) and is_true_hint(@rehearsal, words)
   }
@@ -185,6 +197,7 @@ fn Game.picture(self, news: [Text]) -> List<Text> {
 
 fn Game.perform(edit self, moves: [Move]) -> List<Text> {
   claim has_played(old self, self, moves)
+  claim counts_the_dropped(old self, self, moves, result)
 
   if @rehearsal.status() is not :running { return [narrator.standing(@rehearsal)] }
 

@@ -232,7 +232,7 @@ fn Game.expect_moves(edit self, moves: [Move]) {
   reply = @reply(letters_of(moves))
   expect @rehearsal == rehearsal
   if unplayed == moves.size {
-    expect reply == narrator.standing(rehearsal)
+    expect reply == "{news[0]}\n{narrator.standing(rehearsal)}"
   } else {
     @expect_news(reply, news)
   }
