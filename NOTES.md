@@ -20,6 +20,7 @@ None.
 14. Whatever delays I've tried, choosing the scene's own gives me just the scene that I started with.
 15. Every delay from 1 to 6 is accepted, in every scene. Any other form of `delay` changes nothing, and I keep my moves.
 16. Another delay never changes the puzzle: the same moves meet or miss the same cues as at the scene's own delay.
+17. Whenever moves that I typed are dropped for a missed cue or the curtain, the game says exactly how many.
 
 ## Other rules
 - The shadow copies a step even if I was blocked on it, and we may share a square.
@@ -34,7 +35,8 @@ None.
 - Act 2's written scenes grow harder, and at least one of the last four needs a pause. Its improvised scenes have two or three lamps, and no two of its first 200 scenes are the same.
 - Cues are judged after both performers have moved on that beat. Standing on a mark early or late counts for nothing.
 - Any moves that meet the cues win, whether or not they're the ones that the script came from.
-- A line with an unknown word in it plays no moves at all. Moves typed past a missed cue or the curtain are dropped, and the game says how many.
+- A line with an unknown word in it plays no moves at all.
+- A line of moves that's dropped whole gets the count and then the "Hold!" or "Curtain!" line, with no picture. The moves that were still waiting for the shadow aren't counted, and `hint` prints no count.
 - Moves may also be words (`up`, `down`, `left`, `right`, `pause`), in either case, with spaces or commas between them. An empty line shows the stage, and isn't a pause.
 - Rewinding more beats than were played goes to the top of the scene. A scene that's been won can be rewound too.
 - The number after `rewind` or `scene` has to be from 1 to 9223372036854775807. Any other is a mistake, and no scene follows that last one.

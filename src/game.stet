@@ -199,17 +199,19 @@ fn Game.perform(edit self, moves: [Move]) -> List<Text> {
   claim has_played(old self, self, moves)
   claim counts_the_dropped(old self, self, moves, result)
 
-  if @rehearsal.status() is not :running { return [narrator.standing(@rehearsal)] }
-
-  var news = List<Text>()
-  for index, move in moves {
-    if not @rehearsal.play(move) {
-      news.push("Left unplayed: {(moves.size - index).with_noun("move", "moves")}.")
-      break
-    }
-
+  var news = List<Text>(), played = 0
+  for move in moves {
+    if not @rehearsal.play(move) { break }
+    played += 1
     news.append(narrator.events(@rehearsal))
   }
+
+  dropped = moves.size - played
+  if dropped > 0 {
+    news.push("Left unplayed: {dropped.with_noun("move", "moves")}.")
+  }
+
+  if played == 0 { return news + [narrator.standing(@rehearsal)] }
 
   if @rehearsal.status() is :won and @number == @act.scenes().size and @has_own_delay() {
     news.append(lines_of(@act.epilogue()))

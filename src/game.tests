@@ -13,7 +13,7 @@ test "the first scene can be missed, rewound and won" {
     Left unplayed: 3 moves.
     Hold! Type rewind, rewind N, restart or hint.
     """)
-  expect game.reply("r") == "Hold! Type rewind, rewind N, restart or hint."
+  expect game.reply("r") == "Left unplayed: 1 move.\nHold! Type rewind, rewind N, restart or hint."
   expect game.reply("z").contains("Rewound 1 beat.")
   expect game.reply("rlul").ends_with("""
     Beat 6: your shadow MISSED mark B.

@@ -41,9 +41,11 @@ test -s walked
 cmp walked chosen
 
 # Neither bytes that aren't text nor ten million moves on a line upset it.
-{ printf '\377\000\n'; head -c 10000000 /dev/zero | tr '\0' r; echo; } | "$PROGRAM" > out
+long_line() { head -c 10000000 /dev/zero | tr '\0' r; echo; }
+{ printf '\377\000\n'; long_line; long_line; } | "$PROGRAM" > out
 grep -q "That's not in the script" out
 grep -q 'Left unplayed: 9,999,994 moves' out
+grep -q 'Left unplayed: 10,000,000 moves' out
 
 # Input that can't be read, such as a folder, is reported with exit code 2.
 code=0
