@@ -29,6 +29,12 @@ pub table Mistake | message: Str {
 }
 
 pub fn parse(line: Str) -> Command {
+  // A line with a comma is never a command. It's moves, or a mistake, or has no words and looks.
+  claim if line.has(',') and succeeds {
+    result is :moves(_)
+      or (result is :look and line.lower_ascii().replace(",", " ").word_list().is_empty())
+  }
+
   lowered = line.lower_ascii().replace(",", " ")
   command_in(lowered.words().list())
 }

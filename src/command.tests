@@ -51,6 +51,28 @@ test "moves are read in order however they're spelled, unless a word is unknown"
   expect parse("{line} x {line}") fails :unknown
 }
 
+const move_words: List<Text> = ["", "r", "u.d", "left", "PAUSE"]
+
+const other_words: List<Text> = [
+  "rewind", "z", "restart", "look", "hint", "h", "answer", "scene", "next", "n", "scenes", "act",
+  "delay", "help", "?", "quit", "q", "1", "2",
+]
+
+fn reading_of(line: Str) -> Text { "{parse(line) catch mistake { return "{mistake.name}" }}" }
+
+test "a comma is a space among moves or by itself, and otherwise spoils its word as any sign would" {
+  (before, between, after) =
+    (each("", ",", ", "), each(" ", ",", ", ", " ,", " , "), each("", ",", " ,"))
+  words = move_words + other_words
+  for first in words {
+    for second in words {
+      line = "{before}{first}{between}{second}{after}"
+      sign = if move_words.has(first) and move_words.has(second) { " " } else { "~" }
+      expect reading_of(line) == reading_of(line.replace(",", sign))
+    }
+  }
+}
+
 test "any number reads back" (number: Positive) {
   expect parse("rewind {number}") == :rewind(number)
   expect parse(" Scene {number} ") == :scene(number)
