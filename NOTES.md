@@ -37,7 +37,8 @@ None.
 - Any moves that meet the cues win, whether or not they're the ones that the script came from.
 - A line with an unknown word in it plays no moves at all.
 - A line of moves that's dropped whole gets the count and then the "Hold!" or "Curtain!" line, with no picture. The moves that were still waiting for the shadow aren't counted, and `hint` prints no count.
-- Moves may also be words (`up`, `down`, `left`, `right`, `pause`), in either case, with spaces or commas between them. An empty line shows the stage, and isn't a pause.
+- Moves may also be words (`up`, `down`, `left`, `right`, `pause`), in either case, with spaces or commas between them. An empty line, or one of only commas and spaces, shows the stage, and isn't a pause.
+- In any other line a comma is part of its word, so the line is a mistake. `delay 3,` gets that command's message, and `delay,3` and `quit,` get "That's not in the script".
 - Rewinding more beats than were played goes to the top of the scene. A scene that's been won can be rewound too.
 - The number after `rewind` or `scene` has to be from 1 to 9223372036854775807. Any other is a mistake, and no scene follows that last one.
 - No scene is locked, hints cost nothing, and nothing is saved. Leaving a scene forgets its moves.

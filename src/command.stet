@@ -29,14 +29,41 @@ pub table Mistake | message: Str {
 }
 
 pub fn parse(line: Str) -> Command {
-  // A line with a comma is never a command. It's moves, or a mistake, or has no words and looks.
-  claim if line.has(',') and succeeds {
-    result is :moves(_)
-      or (result is :look and line.lower_ascii().replace(",", " ").word_list().is_empty())
+  // A line with a comma is never a command. It's moves, or has no words and looks, or is a mistake.
+  claim if line.has(',') {
+    spaced_line = line.lower_ascii().replace(",", " ")
+    pieces = spaced_line.words().list()
+    if pieces.is_empty() {
+      succeeds and result is :look
+    } else if moves_in(pieces) is some(typed) {
+      succeeds and result == :moves(typed)
+    } else {
+      fails
+    }
   }
 
-  lowered = line.lower_ascii().replace(",", " ")
+  lowered = line.lower_ascii()
+
+  // A comma is a space only among moves, or by itself. Anywhere else it's part of its word.
+  if lowered.has(',') {
+    spaced = lowered.replace(",", " ")
+    words = spaced.words().list()
+    if words.is_empty() { return :look }
+    if moves_in(words) is some(moves) { return :moves(moves) }
+  }
+
+  proof some_word_has(lowered, ',')
   command_in(lowered.words().list())
+}
+
+proof fn some_word_has(line: [u8], sign: u8) {
+  require not sign.is_space()
+  decreases line.size
+
+  claim if line.has(sign) { line.word_list().any(word => word.has(sign)) }
+
+  start = line.word_start(0)
+  if start < line.size { some_word_has(line[line.word_end(start + 1)..], sign) }
 }
 
 fn command_in(words: [Str]) -> Command {
@@ -67,6 +94,8 @@ fn command_in(words: [Str]) -> Command {
   }
 
   claim if succeeds and result is :moves(moves) { moves_in(words) == moves }
+
+  claim if words.any(word => word.has(',')) { fails }
 
   // Nobody loses their moves without asking to, by name.
   claim if succeeds and result is :rewind(_) { words is ["rewind" | "z"] | ["rewind" | "z", _] }
@@ -105,6 +134,8 @@ fn positive(word: Str) -> Positive? {
     result is none
   }
 
+  claim if word.has(',') { result is none }
+
   Positive.of(try word.to_int())
 }
 
@@ -122,6 +153,7 @@ fn moves_in_word(word: Str) -> List<Move>? {
   spec is_name = word is "up" | "down" | "left" | "right" | "pause"
   spec is_letters = typed.all(letter => letter is '.' | 'u' | 'd' | 'l' | 'r')
   claim (result is not none) == (is_name or is_letters)
+  claim if word.has(',') { result is none }
   claim if is_name { result is some([move]) and move.name == word }
   claim if is_letters {
     result is some(found) and found.map(move => move.letter) == typed
