@@ -16,6 +16,16 @@ test "an unknown option is refused" with scenarios {
   })
 }
 
+test "--help says what the game is and to type help in it, within 80 columns" with scenarios {
+  scenarios.run(main, autostart: false, () => {
+    result = run_command(each("--help", "-h"))
+    expect result.exit_code == 0 and result.stderr == ""
+    expect result.stdout.contains("stage puzzle")
+      and result.stdout.contains("Type help in the game")
+    for line in result.stdout.lines() { expect line.size <= 80 }
+  })
+}
+
 const opening = """
   THE SHADOW MISSES ITS CUE
   Move with u d l r, pause with . and type help for more.
