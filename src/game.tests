@@ -1,8 +1,10 @@
 import ./helpers { letters_of }
 import ./model { cues_with_delay, lamps_with_delay, wins_by_lighting }
 
+// Every reply that a test asks for is measured.
 fn Game.reply(edit self, line: Str) -> Text {
   :say(lines) = @respond(line) else panic("the player left")
+  for printed in lines { expect printed.size <= 80 }
   lines.join("\n")
 }
 
@@ -149,6 +151,22 @@ test "every line fits in 80 columns" {
   answer = last_word(game.reply("answer"))
   for line in ["help", "scenes", "look", "x", "dldldldldl", "hint", "restart", answer[..]] {
     expect game.reply(line).lines().all(each => each.size <= 80)
+  }
+}
+
+test "any scene fits in 80 columns, with any delay" (
+  act: Act,
+  number: Positive,
+  moves: List<Move>,
+) {
+  set_time_limit(120s)
+  var game = Game(number, act)
+  for delay in 1..=6 {
+    for line in ["delay {delay}", "rrrrrr", "restart", letters_of(moves), "hint", "restart"] {
+      _ = game.reply(line)
+    }
+
+    expect game.reply(last_word(game.reply("answer"))).contains("Curtain!")
   }
 }
 

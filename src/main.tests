@@ -1,8 +1,15 @@
-import server/scenarios { run_command }
+import server/scenarios { CommandResult, run_command }
+
+// Every test runs the game through this, so all that it prints is measured.
+fn run_game(arguments: Str, input: Str = "") -> CommandResult {
+  result = run_command(arguments, input)
+  for line in result.stdout.lines() + result.stderr.lines() { expect line.size <= 80 }
+  result
+}
 
 test "the game ends at quit, or at the end of its input" with scenarios {
   scenarios.run(main, autostart: false, () => {
-    result = run_command("", input: each("rrrull", "rrrull\r\n", "rrrull\nquit\nnext\n"))
+    result = run_game("", input: each("rrrull", "rrrull\r\n", "rrrull\nquit\nnext\n"))
     expect result.exit_code == 0 and result.stderr == ""
     expect result.stdout.starts_with("THE SHADOW MISSES ITS CUE\n")
     expect result.stdout.ends_with("Type next for the next scene.\nExeunt.\n")
@@ -11,18 +18,17 @@ test "the game ends at quit, or at the end of its input" with scenarios {
 
 test "an unknown option is refused" with scenarios {
   scenarios.run(main, autostart: false, () => {
-    expect run_command("--encore").exit_code == 2
-    expect run_command("--help").stdout.contains("stage puzzle")
+    expect run_game("--encore").exit_code == 2
+    expect run_game("--help").stdout.contains("stage puzzle")
   })
 }
 
 test "--help says what the game is and to type help in it, within 80 columns" with scenarios {
   scenarios.run(main, autostart: false, () => {
-    result = run_command(each("--help", "-h"))
+    result = run_game(each("--help", "-h"))
     expect result.exit_code == 0 and result.stderr == ""
     expect result.stdout.contains("stage puzzle")
       and result.stdout.contains("Type help in the game")
-    for line in result.stdout.lines() { expect line.size <= 80 }
   })
 }
 
@@ -64,7 +70,7 @@ test "each transcript is printed exactly" with scenarios {
   }
 
   scenarios.run(main, autostart: false, () => {
-    result = run_command("", input: typed)
+    result = run_game("", input: typed)
     expect result.exit_code == 0 and result.stderr == ""
     expect result.stdout == "{printed}Exeunt.\n"
   })
