@@ -15,7 +15,7 @@ None.
 9. A lamp stops or holds my shadow exactly on the beats that its row shows lit, and never stops me. A pause is never blocked.
 10. From its third scene on, act 2 depends on timing, with any delay: a scene can't be won if its lamps all stay dark, nor if they all stay lit. At its own delay, at most 1,000 performances win it.
 11. A lamp covers at least one square, and none that has furniture, steady light, a mark, a starting performer or another lamp. It's dark at the top of the scene.
-12. No line that the game prints is over 80 columns.
+12. No line of the game, with any delay, or of its `--help` is over 80 columns.
 13. My shadow is always exactly as late as the waiting line says.
 14. Whatever delays I've tried, choosing the scene's own gives me just the scene that I started with.
 15. Every delay from 1 to 6 is accepted, in every scene. Any other form of `delay` changes nothing, and I keep my moves.

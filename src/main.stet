@@ -2,7 +2,7 @@ import cli
 import io
 import ./game { Game }
 
-// A stage puzzle in which your shadow repeats your moves several beats late. Type help in the game.
+// A stage puzzle in which your shadow copies you late. Type help in the game.
 data Options {}
 
 Options is cli.Cli
