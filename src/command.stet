@@ -56,6 +56,7 @@ pub fn parse(line: Str) -> Command {
   command_in(lowered.words().list())
 }
 
+// Splitting a line into words loses only its spaces.
 proof fn some_word_has(line: [u8], sign: u8) {
   require not sign.is_space()
   decreases line.size

@@ -81,8 +81,8 @@ pub fn with_delay(own: Script, delay: Size) -> Script {
   if delay == own.staging.delay { return own }
   script = retimed(own, delay)
   proof the_puzzle_is_kept(own, script)
-  proof stuck_lamps_still_lose(own, script, false)
-  proof stuck_lamps_still_lose(own, script, true)
+  proof stuck_lamps_still_lose(own, script, false)  // with the lamps all dark
+  proof stuck_lamps_still_lose(own, script, true)   // with them all lit
   script
 }
 

@@ -29,6 +29,8 @@ proof fn same_path(
     same_path(one, other, role, moves, other_moves, made - 1)
   } else {
     waits_at_the_start(one, role, moves[..one.lag(role)])
+
+    // The other hasn't moved either, so both are at the same start.
     waits_at_the_start(other, role, other_moves[..other.lag(role)])
   }
 }
@@ -63,6 +65,8 @@ proof fn met_alike(
     same_path(one, other, cue.role, moves, other_moves, made)
   } else {
     waits_at_the_start(one, cue.role, moves[..cue.beat])
+
+    // The cue comes before the shadow's first move in the other, too.
     waits_at_the_start(other, cue.role, other_moves[..moved.beat])
   }
 }
