@@ -150,7 +150,9 @@ pub fn Game.respond(edit self, line: Str) -> Reply {
   }
 
   // A delay is always taken, and is shown as `look` would show it.
-  claim if command.parse(line) returns :delay(_) { result is :say(lines) and lines == @opening() }
+  claim if command.parse(line) returns :delay(_) | :look {
+    result is :say(lines) and lines == @opening()
+  }
 
   order = command.parse(line) catch mistake { return :say(lines_of(mistake.message)) }
   :say(match order {
