@@ -16,19 +16,24 @@ test "the game ends at quit, or at the end of its input" with scenarios {
   })
 }
 
-test "an unknown option is refused" with scenarios {
+test "an unknown option is refused by name, and nothing is played" with scenarios {
   scenarios.run(main, autostart: false, () => {
-    expect run_game("--encore").exit_code == 2
-    expect run_game("--help").stdout.contains("stage puzzle")
+    result = run_game("--encore", input: "rrr\n")
+    expect result.exit_code == 2 and result.stdout == ""
+    expect result.stderr.contains("--encore")
   })
 }
 
-test "--help says what the game is and to type help in it, within 80 columns" with scenarios {
+test "--help says what the game is, and to type help in it" with scenarios {
   scenarios.run(main, autostart: false, () => {
     result = run_game(each("--help", "-h"))
     expect result.exit_code == 0 and result.stderr == ""
-    expect result.stdout.contains("stage puzzle")
-      and result.stdout.contains("Type help in the game")
+    expect result.stdout == """
+      usage: shadow
+      A stage puzzle in which your shadow copies you late. Type help in the game.
+        -h, --help
+
+      """
   })
 }
 
@@ -58,12 +63,13 @@ const opening = """
 // Each is a session from just after the opening. A line that begins with "> " is typed.
 const transcripts = embed "transcripts/"
 
-test "each transcript is printed exactly" with scenarios {
+test "each transcript is printed exactly, however its typed lines end" with scenarios {
   (_, transcript) = transcripts[each(0..transcripts.size)]
+  line_end = each("\n", "\r\n")
   var typed = "", printed = "{opening}\n"
   for line in transcript.utf8_lossy().lines() {
     if line.strip_prefix("> ") is some(words) {
-      typed.add("{words}\n")
+      typed.add("{words}{line_end}")
     } else {
       printed.add("{line}\n")
     }
