@@ -1,10 +1,10 @@
 // A session at the theater: a line comes in, and some lines go out.
 import ./command { Command, Delay, Positive }
-import ./improv
 import ./narrator
 import ./play { Act, Scene }
 import ./prompter
 import ./rehearsal { Rehearsal }
+import ./repertoire { is_improvised, scene_numbered }
 import ./retiming
 import ./script { Script, is_winnable, needs_its_lamps, needs_timing, wins }
 import ./stage { Move }
@@ -43,22 +43,10 @@ pub type Game { act: Act, number: Positive, scene: Scene, rehearsal: Rehearsal }
       and retiming.is_same_puzzle(@scene.script, @rehearsal.script)
   }
   claim if needs_its_lamps(@scene.script) { needs_its_lamps(@rehearsal.script) }
-  // `play.is_second_act_timed` says the same of the written scenes, from the third on.
-  claim if @act is :second and @number >= 7 { needs_timing(@scene.script) }
+  // `play.is_second_act_timed` says the same of act 2's written scenes, from the third on.
+  claim if @act is :second and is_improvised(@number, @act) { needs_timing(@scene.script) }
 
 pub type Reply = say(List<Text>) | leave
-
-fn scene_numbered(number: Positive, act: Act) -> Scene {
-  claim if act is :second and number >= 7 {
-    needs_timing(result.script) and 2 <= result.script.staging.lamps.size <= 3
-  }
-
-  if number <= act.scenes().size { return act.scenes()[number - 1] }
-  match act {
-    :first => improv.scene(number)
-    :second => improv.lamplit_scene(number)
-  }
-}
 
 pub fn Game.new(number: Positive, act: Act = :first) -> Game {
   claim is_at_top(result, number, act)
