@@ -1,12 +1,12 @@
 // A session at the theater: a line comes in, and some lines go out.
 import ./command { Command, Delay, Positive }
+import ./hints { is_true_answer, is_true_hint }
 import ./narrator
 import ./play { Act, Scene }
-import ./prompter
 import ./rehearsal { Rehearsal }
 import ./repertoire { is_improvised, scene_numbered }
 import ./retiming
-import ./script { Script, is_winnable, needs_its_lamps, needs_timing, wins }
+import ./script { needs_its_lamps, needs_timing }
 import ./stage { Move }
 import ./view
 
@@ -148,8 +148,8 @@ pub fn Game.respond(edit self, line: Str) -> Reply {
     :rewind(beats) => @rewind(beats)
     :restart => @rewind(@rehearsal.beat())
     :look => @opening()
-    :hint => [@hint()]
-    :answer => [@answer()]
+    :hint => [hints.hint(@rehearsal)]
+    :answer => [hints.answer(@rehearsal.script)]
     :scene(number) => @go_to(number, @act)
     :next => @go_on()
     :scenes => scene_list(@act)
@@ -227,57 +227,6 @@ fn Game.choose_delay(edit self, delay: Delay) -> List<Text> {
 
   @rehearsal = Rehearsal(retiming.with_delay(@scene.script, delay))
   @opening()
-}
-
-// While the scene can be won, a hint names a move that keeps it so. Otherwise it names the beat
-// whose move lost it, and how many beats to rewind to undo that move.
-spec fn is_true_hint(rehearsal: Rehearsal, words: Str) -> Bool {
-  script = rehearsal.script
-  moves = rehearsal.moves
-  if is_winnable(script, moves) {
-    any move: Move {
-      is_winnable(script, moves + [move])
-        and words == "The prompter whispers: this can still be won. Try {move.name}."
-    }
-  } else {
-    any kept in 0..moves.size {
-      is_winnable(script, moves[..kept])
-        and not is_winnable(script, moves[..kept + 1])
-        and words
-          == "The prompter whispers: it went wrong on beat {kept + 1}, so rewind {moves.size - kept}."
-    }
-  }
-}
-
-fn Game.hint(self) -> Text {
-  claim if @rehearsal.status() is not :won { is_true_hint(@rehearsal, result) }
-
-  if @rehearsal.status() is :won { return narrator.standing(@rehearsal) }
-  advice = prompter.advise(@rehearsal)
-  wasted = @rehearsal.beat() - advice.kept
-
-  if wasted > 0 {
-    return "The prompter whispers: it went wrong on beat {advice.kept + 1}, so rewind {wasted}."
-  }
-
-  "The prompter whispers: this can still be won. Try {advice.performance[advice.kept].name}."
-}
-
-// An answer spells out moves that win.
-spec fn is_true_answer(script: Script, words: Str) -> Bool {
-  any moves: List<Move> {
-    wins(script, moves)
-      and words.chars.remaining()
-        == "From the top of the scene, the first cast played: ".chars.remaining()
-          + moves.map(move => move.letter)
-  }
-}
-
-fn Game.answer(self) -> Text {
-  claim is_true_answer(@rehearsal.script, result)
-
-  letters = Text.from_chars(@rehearsal.script.performance.map(move => move.letter))
-  "From the top of the scene, the first cast played: {letters}"
 }
 
 fn Game.go_on(edit self) -> List<Text> {
