@@ -3,36 +3,13 @@ import ./command { Command, Delay, Positive }
 import ./hints { is_true_answer, is_true_hint }
 import ./narrator
 import ./play { Act, Scene }
+import ./playbill
 import ./rehearsal { Rehearsal }
 import ./repertoire { is_improvised, scene_numbered }
 import ./retiming
 import ./script { needs_its_lamps, needs_timing }
 import ./stage { Move }
 import ./view
-
-const help = """
-  Put yourself (@) and your shadow (&) on the lettered marks on the right beats.
-  The shadow tries each of your moves a few beats late, from wherever it is.
-  Furniture (###) stops you, and light (:::) stops the shadow. The edge stops
-  you both. A blocked move is used up. In the rows of beats under the stage,
-  r! is a move that was blocked, and (r) is one still waiting for the shadow.
-
-  Act 2 has numbered lamps, each lit on the beats that have ::: in its row.
-  Lamps change before anyone moves. A lit lamp (:1:) keeps the shadow out, and
-  holds it if it's already there. A dark one is bare floor. No lamp stops you.
-
-    u d l r .      step up, down, left or right, or pause: a beat each, as in rr.u
-    rewind [N], z  take back one beat, or N
-    restart        go back to the top of the scene
-    delay N        start the scene again with the shadow N beats late, 1 to 6
-    hint, h        ask the prompter for a move, or how far to rewind
-    answer         see the performance that the script came from
-    look           show the stage again
-    next, n        go on to the next scene
-    scenes         list the scenes, and choose one with: scene N
-    act 1, act 2   go to the first scene of that act
-    help, quit
-  """
 
 // The scene always has its own delay. Only the rehearsal's script has the one that was chosen.
 pub type Game { act: Act, number: Positive, scene: Scene, rehearsal: Rehearsal }
@@ -55,10 +32,7 @@ pub fn Game.new(number: Positive, act: Act = :first) -> Game {
   Game { act, number, scene, rehearsal: Rehearsal(scene.script) }
 }
 
-pub fn Game.welcome(self) -> List<Text> {
-  lines_of("THE SHADOW MISSES ITS CUE\nMove with u d l r, pause with . and type help for more.")
-    + @opening()
-}
+pub fn Game.welcome(self) -> List<Text> { playbill.welcome() + @opening() }
 
 spec fn is_same_scene(before: Game, after: Game) -> Bool {
   after.act == before.act and after.number == before.number and after.scene == before.scene
@@ -142,7 +116,7 @@ pub fn Game.respond(edit self, line: Str) -> Reply {
     result is :say(lines) and lines == @opening()
   }
 
-  order = command.parse(line) catch mistake { return :say(lines_of(mistake.message)) }
+  order = command.parse(line) catch mistake { return :say([mistake.message]) }
   :say(match order {
     :moves(moves) => @perform(moves)
     :rewind(beats) => @rewind(beats)
@@ -152,27 +126,20 @@ pub fn Game.respond(edit self, line: Str) -> Reply {
     :answer => [hints.answer(@rehearsal.script)]
     :scene(number) => @go_to(number, @act)
     :next => @go_on()
-    :scenes => scene_list(@act)
+    :scenes => playbill.scene_list(@act)
     :act(act) => @go_to(1, act)
     :delay(delay) => @choose_delay(delay)
-    :help => lines_of(help)
+    :help => playbill.help()
     :quit => return :leave
   })
 }
 
-fn lines_of(text: Str) -> List<Text> { text.lines().map(line => "{line}") }
-
-fn Game.own_delay(self) -> Size { @scene.script.staging.delay }
-
-fn Game.has_own_delay(self) -> Bool { @rehearsal.script.staging.delay == @own_delay() }
-
-fn Game.direction(self) -> Text {
-  if @has_own_delay() { return @scene.direction }
-  "Rehearsing with another delay. Type delay {@own_delay()} to go back to the scene's own."
+fn Game.has_own_delay(self) -> Bool {
+  @rehearsal.script.staging.delay == @scene.script.staging.delay
 }
 
 fn Game.opening(self) -> List<Text> {
-  lines_of("\n== {@act.heading} {@number}: {@scene.title} ==\n{@direction()}") + @picture([])
+  playbill.heading(@act, @number, @scene, @has_own_delay()) + @picture([])
 }
 
 // The news goes below the stage, where the player's eye is after typing.
@@ -204,7 +171,7 @@ fn Game.perform(edit self, moves: [Move]) -> List<Text> {
   if played == 0 { return news + [narrator.standing(@rehearsal)] }
 
   if @rehearsal.status() is :won and @number == @act.scenes().size and @has_own_delay() {
-    news.append(lines_of(@act.epilogue()))
+    news.append(playbill.closing_words(@act))
   }
 
   @picture(news)
@@ -237,10 +204,4 @@ fn Game.go_on(edit self) -> List<Text> {
 fn Game.go_to(edit self, number: Positive, act: Act) -> List<Text> {
   self = Game(number, act)
   @opening()
-}
-
-fn scene_list(act: Act) -> List<Text> {
-  scenes = act.scenes()
-  List.filled_by(scenes.size, index => "  {index + 1}  {scenes[index].title}")
-    + ["Any higher number is an improvised scene, which is the same each time.", act.way_to_other]
 }

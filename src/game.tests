@@ -244,7 +244,7 @@ fn Game.expect_moves(edit self, moves: [Move]) {
   }
 
   if rehearsal.status() is :won and @number == @act.scenes().size {
-    news.append(lines_of(@act.epilogue()))
+    news.append(@act.epilogue().lines().map(line => "{line}"))
   }
 
   reply = @reply(letters_of(moves))
