@@ -1,4 +1,5 @@
-// A session at the theater: a line comes in, and some lines go out.
+// A session at the theater, and what each command does to it. A line comes in, and some lines go
+// out, which view, narrator, hints and playbill word.
 import ./command { Command, Delay, Positive }
 import ./hints { is_true_answer, is_true_hint }
 import ./narrator
@@ -156,25 +157,34 @@ fn Game.perform(edit self, moves: [Move]) -> List<Text> {
   claim has_played(old self, self, moves)
   claim counts_the_dropped(old self, self, moves, result)
 
-  var news = List<Text>(), played = 0
+  (played, events) = @play(moves)
+  news = events + narrator.unplayed(moves.size - played)
+  if played == 0 {
+    news + [narrator.standing(@rehearsal)]
+  } else if @has_finished_act() {
+    @picture(news + playbill.closing_words(@act))
+  } else {
+    @picture(news)
+  }
+}
+
+// Plays up to a missed cue or the curtain. Returns how many moves that took, and what happened.
+fn Game.play(edit self, moves: [Move]) -> (Size, List<Text>) {
+  claim has_played(old self, self, moves)
+  claim result.0 == @rehearsal.moves.size - (old self).rehearsal.moves.size
+
+  var played = 0, events = List<Text>()
   for move in moves {
     if not @rehearsal.play(move) { break }
     played += 1
-    news.append(narrator.events(@rehearsal))
+    events.append(narrator.events(@rehearsal))
   }
 
-  dropped = moves.size - played
-  if dropped > 0 {
-    news.push("Left unplayed: {dropped.with_noun("move", "moves")}.")
-  }
+  (played, events)
+}
 
-  if played == 0 { return news + [narrator.standing(@rehearsal)] }
-
-  if @rehearsal.status() is :won and @number == @act.scenes().size and @has_own_delay() {
-    news.append(playbill.closing_words(@act))
-  }
-
-  @picture(news)
+fn Game.has_finished_act(self) -> Bool {
+  @rehearsal.status() is :won and @number == @act.scenes().size and @has_own_delay()
 }
 
 // Going back further than the top of the scene stops there.
@@ -183,10 +193,10 @@ fn Game.rewind(edit self, beats: Int) -> List<Text> {
 
   claim has_rewound(old self, self, beats)
 
-  if @rehearsal.beat() == 0 { return ["You're already at the top of the scene."] }
+  if @rehearsal.beat() == 0 { return [narrator.nothing_to_rewind] }
   taken = min(beats, @rehearsal.beat())
   @rehearsal.rewind_to(@rehearsal.beat() - taken)
-  @picture(["Rewound {taken.with_noun("beat", "beats")}."])
+  @picture([narrator.rewound(taken)])
 }
 
 fn Game.choose_delay(edit self, delay: Delay) -> List<Text> {
@@ -197,7 +207,7 @@ fn Game.choose_delay(edit self, delay: Delay) -> List<Text> {
 }
 
 fn Game.go_on(edit self) -> List<Text> {
-  number = @number.checked_add(1) else return ["That was the very last scene."]
+  number = @number.checked_add(1) else return [narrator.no_next_scene]
   @go_to(number, @act)
 }
 

@@ -1,8 +1,11 @@
-// Tells the player what happened on a beat, and how things stand.
+// Tells the player what a command or a beat has done, and how things stand.
 import ./rehearsal { Rehearsal }
 import ./script { Cue }
 import ./stage { Role, Spot }
 import ./view { cue_letter }
+
+pub const nothing_to_rewind = "You're already at the top of the scene."
+pub const no_next_scene = "That was the very last scene."
 
 table subject(role: Role) -> Str {
   :actor  => "you"
@@ -49,6 +52,13 @@ fn outcome(rehearsal: Rehearsal, cue: Cue) -> Text {
   verb = if rehearsal.has_missed(cue) { "MISSED" } else { "hit" }
   "{subject(cue.role)} {verb} mark {cue_letter(rehearsal.script, cue)}"
 }
+
+// A line that counts the typed moves which were dropped, if there were any.
+pub fn unplayed(count: Int) -> List<Text> {
+  if count > 0 { ["Left unplayed: {count.with_noun("move", "moves")}."] } else { [] }
+}
+
+pub fn rewound(beats: Int) -> Text { "Rewound {beats.with_noun("beat", "beats")}." }
 
 pub fn standing(rehearsal: Rehearsal) -> Text {
   beat = rehearsal.beat()
