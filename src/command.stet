@@ -1,9 +1,9 @@
 // Reads what the player types.
 import ./play { Act }
+import ./retiming { Delay }
 import ./stage { Move }
 
 pub type Positive = Int where it >= 1
-pub type Delay = Int where 1 <= it <= 6
 
 pub type Command =
   | moves(List<Move>)

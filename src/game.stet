@@ -1,13 +1,13 @@
 // A session at the theater, and what each command does to it. A line comes in, and some lines go
 // out, which view, narrator, hints and playbill word.
-import ./command { Command, Delay, Positive }
+import ./command { Command, Positive }
 import ./hints { is_true_answer, is_true_hint }
 import ./narrator
 import ./play { Act, Scene }
 import ./playbill
 import ./rehearsal { Rehearsal }
 import ./repertoire { is_improvised, scene_numbered }
-import ./retiming
+import ./retiming { Delay }
 import ./script { needs_its_lamps, needs_timing }
 import ./stage { Move }
 import ./view

@@ -1,8 +1,12 @@
 import ./play { Act }
 import ./rehearsal { Rehearsal }
+import ./retiming { longest_delay }
 import ./script { Call, Script, lamps_fit }
 import ./stage { Move, Spot, Stage }
 import ./staging { Lamp, Staging }
+
+// The rules also make sense for a shadow that isn't late at all, which no player can choose.
+pub type DelayOrZero = Int where 0 <= it <= longest_delay
 
 pub fn staging_of(plan: Str, delay: Size, lamps: List<Lamp> = []) -> Staging {
   Staging { stage: Stage.from_plan(plan) else panic("the plan is invalid"), delay, lamps }

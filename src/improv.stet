@@ -3,7 +3,7 @@
 import random { Rng }
 import ./play { Scene }
 import ./prompter
-import ./retiming { takes_every_delay }
+import ./retiming { Delay, takes_every_delay }
 import ./script { Call, Script, lamps_fit, needs_timing }
 import ./stage { Move, Role, Spot, Stage, Tile }
 import ./staging { Lamp, Staging }
@@ -12,7 +12,10 @@ const height = 5
 const width = 7
 const auditions = 60
 const callbacks = 4
-const max_delay = 5
+
+// The longest delay that an improvised scene may have as its own, in act 1 and in act 2.
+const max_own_delay = 5
+const max_lamplit_own_delay = 4
 
 const direction = "Improvised. Another cast has just met every one of these cues, so you can too."
 
@@ -29,7 +32,7 @@ const troubles: List<Text> = [
 pub fn scene(number: Int) -> Scene {
   var rng = random.new(number)
   title = random_title(edit rng)
-  delay = rng.between(2, max_delay)
+  delay = rng.between(2, max_own_delay)
   scripts = List.filled_by(auditions, _ => audition(edit rng, delay))
   prove every script in scripts { takes_every_delay(script) }
   Scene {
@@ -45,7 +48,7 @@ pub fn lamplit_scene(number: Int) -> Scene {
 
   var rng = random.stream(number, 2)
   title = random_title(edit rng)
-  delay = rng.between(2, 4)
+  delay = rng.between(2, max_lamplit_own_delay)
   scripts = List.filled_by(callbacks, _ => callback(edit rng, delay))
   Scene {
     title,
@@ -67,9 +70,7 @@ fn merit(script: Script) -> (Size, Int) {
   (Set.of(starts + script.cues.map(cue => cue.mark)).size, prompter.tangle(script))
 }
 
-fn audition(edit rng: Rng, delay: Size) -> Script {
-  proved require delay <= max_delay
-
+fn audition(edit rng: Rng, delay: Delay) -> Script {
   claim takes_every_delay(result)
 
   length = delay + rng.between(7, 9)
@@ -82,9 +83,7 @@ fn audition(edit rng: Rng, delay: Size) -> Script {
 }
 
 // Auditions casts under lamps until one's script depends on timing. It never settles for less.
-fn callback(edit rng: Rng, delay: Size) -> Script {
-  proved require delay <= max_delay
-
+fn callback(edit rng: Rng, delay: Delay) -> Script {
   claim needs_timing(result) and 2 <= result.staging.lamps.size <= 3
   claim takes_every_delay(result)
 

@@ -1,6 +1,8 @@
 // A plain version of the rules, with a real queue of moves, to judge what's drawn and said. It
 // shares none of the game's code for moving, blocking or delaying.
-import ./helpers { beats_of, each_written_script, lamp_of, script_around_lamps, staging_of }
+import ./helpers {
+  DelayOrZero, beats_of, each_written_script, lamp_of, script_around_lamps, staging_of,
+}
 import ./rehearsal { Rehearsal }
 import ./retiming
 import ./script { Call, Cue, Script }
@@ -181,14 +183,13 @@ pub fn compare_chosen_delays(compare: fn(Rehearsal, Model)) {
   compare_beats(script, script.performance, compare)
 }
 
-type Delay = Int where 0 <= it <= 6
 type Beat = Int where 1 <= it <= 12
 type Symbol = Int where 0 <= it <= 2
 
 // A generated script on a crowded stage, and a player who strays from its answer after some beats.
 pub data Sketch {
   scenery: [Symbol; 10],
-  delay: Delay,
+  delay: DelayOrZero,
   performance: [Move; 12],
   calls: [(Role, Beat); 5],
   followed: Beat,

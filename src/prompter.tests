@@ -27,10 +27,12 @@ fn can_win(rehearsal: Rehearsal) -> Bool {
 }
 
 type Beat = Int where 1 <= it <= 5
-type Delay = Int where 0 <= it <= 3
+
+// These scripts have only five beats, so the shadow has to be prompt to get two moves in.
+type ShortDelay = Int where 0 <= it <= 3
 
 test "advice goes back no further than trying everything would" (
-  delay: Delay,
+  delay: ShortDelay,
   performance: [Move; 5],
   calls: [(Role, Beat); 3],
   moves: List<Move>,
@@ -57,7 +59,7 @@ test "advice waits for a lamp to go out" {
 
 // A script with two lamps, which is short enough to play in every way.
 data Skit {
-  delay: Delay,
+  delay: ShortDelay,
   switches: [[Bool; 5]; 2],
   performance: [Move; 5],
   calls: [(Role, Beat); 3],

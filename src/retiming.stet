@@ -8,6 +8,12 @@ import ./staging { Lamp, Staging, is_lamplit, stands }
 
 part proofs/retiming
 
+// The delays that a player may choose. `help` and the mistake for `delay` give them in words.
+const shortest_delay = 1
+pub const longest_delay = 6
+
+pub type Delay = Int where shortest_delay <= it <= longest_delay
+
 // The difference between two delays, each of which is a Size.
 type Shift = Int where -(1 << 56) <= it <= 1 << 56
 
@@ -64,7 +70,9 @@ pub fn has_room(own: Script, delay: Size) -> Bool {
 }
 
 // A script that has room for the shortest delay and the longest has room for those between.
-pub fn takes_every_delay(own: Script) -> Bool { has_room(own, 1) and has_room(own, 6) }
+pub fn takes_every_delay(own: Script) -> Bool {
+  has_room(own, shortest_delay) and has_room(own, longest_delay)
+}
 
 pub fn with_delay(own: Script, delay: Size) -> Script {
   require has_room(own, delay)

@@ -34,12 +34,12 @@ test "a cue can't move before beat 1, or past the longest script" {
   expect not has_room(solo("r".repeat(26), 1), 3)
 }
 
-type Lateness = Int where 1 <= it <= 6
+// How many moves a performer has tried when a cue falls.
 type Made = Int where 1 <= it <= 6
 
 test "a script without lamps takes any delay, and has the plain model's cues" (
-  own_delay: Lateness,
-  delay: Lateness,
+  own_delay: Delay,
+  delay: Delay,
   performance: [Move; 12],
   watched: [(Role, Made); 5],
 ) {
@@ -54,8 +54,8 @@ test "a script without lamps takes any delay, and has the plain model's cues" (
 }
 
 test "another delay has the plain model's lamps, and the same moves meet the same cues" (
-  own_delay: Lateness,
-  delay: Lateness,
+  own_delay: Delay,
+  delay: Delay,
   switches: [[Bool; 12]; 2],
   performance: [Move; 12],
   watched: [(Role, Made); 5],

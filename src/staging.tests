@@ -1,4 +1,4 @@
-import ./helpers { lamp_of, moves_of, staging_of }
+import ./helpers { DelayOrZero, lamp_of, moves_of, staging_of }
 
 // Returns a performer's column after each beat.
 fn columns(plan: Str, delay: Size, role: Role, letters: Str) -> List<Int> {
@@ -74,8 +74,6 @@ table Cell | symbol: Str {
   light    | ":"
 }
 
-type Delay = Int where 0 <= it <= 5
-
 // The model works on the plan's own text, with a real queue of moves.
 fn model_step(rows: [Text], from: (Int, Int), move: Move, obstacle: u8) -> (Int, Int) {
   (row, column) = match move {
@@ -90,7 +88,7 @@ fn model_step(rows: [Text], from: (Int, Int), move: Move, obstacle: u8) -> (Int,
   if is_inside and rows[row][column] != obstacle { (row, column) } else { from }
 }
 
-test "agrees with a queue of moves" (cells: [Cell; 7], delay: Delay, moves: List<Move>) {
+test "agrees with a queue of moves" (cells: [Cell; 7], delay: DelayOrZero, moves: List<Move>) {
   signs = cells.map(cell => cell.symbol)
   rows: List<Text> = [
     "{signs[0]}{signs[1]}{signs[2]}",
