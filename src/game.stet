@@ -8,7 +8,7 @@ import ./playbill
 import ./rehearsal { Rehearsal }
 import ./repertoire { is_improvised, scene_numbered }
 import ./retiming { Delay }
-import ./script { needs_its_lamps, needs_timing }
+import ./script { has_few_wins, needs_changing_lamps }
 import ./stage { Move }
 import ./view
 
@@ -20,9 +20,11 @@ pub type Game { act: Act, number: Positive, scene: Scene, rehearsal: Rehearsal }
     retiming.is_retimed(@scene.script, @rehearsal.script)
       and retiming.is_same_puzzle(@scene.script, @rehearsal.script)
   }
-  claim if needs_its_lamps(@scene.script) { needs_its_lamps(@rehearsal.script) }
-  // `play.is_second_act_timed` says the same of act 2's written scenes, from the third on.
-  claim if @act is :second and is_improvised(@number, @act) { needs_timing(@scene.script) }
+  claim if needs_changing_lamps(@scene.script) { needs_changing_lamps(@rehearsal.script) }
+  // A claim in play.stet says the same of act 2's written scenes, from the third on.
+  claim if @act is :second and is_improvised(@number, @act) {
+    needs_changing_lamps(@scene.script) and has_few_wins(@scene.script)
+  }
 
 pub type Reply = say(List<Text>) | leave
 

@@ -4,7 +4,7 @@ import random { Rng }
 import ./play { Scene }
 import ./prompter
 import ./retiming { Delay, takes_every_delay }
-import ./script { Call, Script, lamps_fit, needs_timing }
+import ./script { Call, Script, has_few_wins, lamps_fit, needs_changing_lamps }
 import ./stage { Move, Role, Spot, Stage, Tile }
 import ./staging { Lamp, Staging }
 
@@ -44,7 +44,8 @@ pub fn scene(number: Int) -> Scene {
 
 // A scene with lamps, for act 2.
 pub fn lamplit_scene(number: Int) -> Scene {
-  claim needs_timing(result.script) and 2 <= result.script.staging.lamps.size <= 3
+  claim needs_changing_lamps(result.script) and has_few_wins(result.script)
+  claim 2 <= result.script.staging.lamps.size <= 3
 
   var rng = random.stream(number, 2)
   title = random_title(edit rng)
@@ -82,9 +83,10 @@ fn audition(edit rng: Rng, delay: Delay) -> Script {
   )
 }
 
-// Auditions casts under lamps until one's script depends on timing. It never settles for less.
+// Auditions casts under lamps until one's script is good enough. It never settles for less.
 fn callback(edit rng: Rng, delay: Delay) -> Script {
-  claim needs_timing(result) and 2 <= result.staging.lamps.size <= 3
+  claim needs_changing_lamps(result) and has_few_wins(result)
+  claim 2 <= result.staging.lamps.size <= 3
   claim takes_every_delay(result)
 
   loop {
@@ -99,7 +101,7 @@ fn callback(edit rng: Rng, delay: Delay) -> Script {
     if not lamps_fit(staging, performance, calls) { continue }
 
     script = Script.from_performance(staging, performance, calls)
-    if prompter.depends_on_timing(script) { return script }
+    if prompter.finds_no_win_if_stuck(script) and prompter.finds_few_wins(script) { return script }
   }
 }
 
@@ -132,7 +134,7 @@ fn random_calls(edit rng: Rng, delay: Size, length: Size) -> List<Call> {
 }
 
 // Whether these rows make a whole stage, with bare floor at this spot.
-spec fn has_room(rows: [List<Tile>], spot: Spot) -> Bool {
+spec fn has_floor_at(rows: [List<Tile>], spot: Spot) -> Bool {
   rows.size == height
     and rows.all(tiles => tiles.size == width)
     and rows.get(spot.row)?.get(spot.column) == :floor
@@ -150,13 +152,13 @@ fn random_stage(edit rng: Rng) -> Stage {
   // The performers get the first two spots, and the scenery gets the next ten.
   var rows = List.filled(height, List.filled(width, Tile.floor))
   for spot in spots[2..7] {
-    invariant has_room(rows, spots[0]) and has_room(rows, spots[1])
+    invariant has_floor_at(rows, spots[0]) and has_floor_at(rows, spots[1])
 
     rows[spot.row][spot.column] = :furniture
   }
 
   for spot in spots[7..12] {
-    invariant has_room(rows, spots[0]) and has_room(rows, spots[1])
+    invariant has_floor_at(rows, spots[0]) and has_floor_at(rows, spots[1])
 
     rows[spot.row][spot.column] = :light
   }

@@ -53,7 +53,7 @@ test "a lamplit scene has two or three lamps, and is won by its performance" (nu
   expect rehearsed(script, letters_of(script.performance)).status() == :won
 }
 
-test "the plain model agrees that a lamplit scene depends on timing" {
+test "the plain model agrees that a lamplit scene needs its lamps to change, and has few wins" {
   set_time_limit(120s)
   (dark, lit, scripted) = wins_by_lighting(lamplit_scene(each(7, 8, 9, 10, Int.max_value())).script)
   expect dark == 0 and lit == 0 and 1 <= scripted <= 1000

@@ -128,11 +128,14 @@ const first_epilogue = """
 
   """
 
-// The first two scenes teach one rule each. The rest have to depend on timing.
-const is_second_act_timed: Bool =
-  second_act[2..].all(scene => prompter.depends_on_timing(scene.script))
+// Act 2's first two scenes teach one rule each. The build checks the rest.
+const later_scenes_need_changing_lamps: Bool =
+  second_act[2..].all(scene => prompter.finds_no_win_if_stuck(scene.script))
 
-claim is_second_act_timed
+const later_scenes_have_few_wins: Bool =
+  second_act[2..].all(scene => prompter.finds_few_wins(scene.script))
+
+claim later_scenes_need_changing_lamps and later_scenes_have_few_wins
 
 const second_act: List<Scene> = [
   Scene {

@@ -21,9 +21,9 @@ test "no scene is won by repeating one move" {
 
 expect second_act.size == 6
 
-test "from its third scene on, act 2 depends on timing" {
+test "from its third scene on, act 2 needs its lamps to change, and has few wins" {
   script = second_act[each(2..second_act.size)].script
-  expect prompter.depends_on_timing(script)
+  expect prompter.finds_no_win_if_stuck(script) and prompter.finds_few_wins(script)
 
   (dark, lit, scripted) = wins_by_lighting(script)
   expect dark == 0 and lit == 0 and 1 <= scripted <= 1000

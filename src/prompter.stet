@@ -6,14 +6,14 @@
 import ./rehearsal { Rehearsal }
 import ./script {
   Cue, Script, are_different_wins, has_few_wins, has_stuck_lamps, is_lost_if_stuck, is_winnable,
-  max_length, meets, needs_timing, wins,
+  max_length, meets, needs_changing_lamps, wins,
 }
 import ./stage { Move, Role, Spot }
 import ./staging { Lamp, Staging, stands }
 
 part proofs/prompter
 
-// The most performances that may win a script which depends on timing.
+// The most performances that may win one of act 2's scenes, from the third on, with its own delay.
 const max_wins = 1000
 
 // Where each performer is once they've tried the first `made` moves.
@@ -155,14 +155,19 @@ fn count_ways(script: Script, take cues: List<Cue>) -> Int {
   search.ways(search.puzzle.start())
 }
 
-// Whether the script needs its lamps to change, and few performances win it.
-pub fn depends_on_timing(script: Script) -> Bool {
-  claim if result { needs_timing(script) }
+// Whether the search counts at most `max_wins` performances that win.
+pub fn finds_few_wins(script: Script) -> Bool {
+  claim if result { has_few_wins(script) }
 
   proof a_low_count_means_few_wins(script, Puzzle.of(script))
-  not can_win_if_stuck(script, are_lit: false)
-    and not can_win_if_stuck(script, are_lit: true)
-    and count_ways(script, script.cues) <= max_wins
+  count_ways(script, script.cues) <= max_wins
+}
+
+// Whether the search finds no win with the lamps all dark, and none with them all lit.
+pub fn finds_no_win_if_stuck(script: Script) -> Bool {
+  claim if result { needs_changing_lamps(script) }
+
+  not can_win_if_stuck(script, are_lit: false) and not can_win_if_stuck(script, are_lit: true)
 }
 
 // Whether the script's cues could be met if all its lamps stayed lit, or all stayed dark.

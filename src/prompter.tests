@@ -107,15 +107,15 @@ fn dash(beats: List<Int>, letters: Str) -> Script {
   ])
 }
 
-test "a script depends on timing only if its lamps have to be both lit and dark" {
-  expect depends_on_timing(dash([1], "rrrr"))
-  expect not depends_on_timing(dash([4], "rrrr"))
-  expect not depends_on_timing(dash([1, 2, 3, 4], "rrrr"))
+test "a script needs its lamps to change only if they have to be both lit and dark" {
+  expect finds_no_win_if_stuck(dash([1], each("rrrr", "rrrr....")))
+  expect not finds_no_win_if_stuck(dash([4], "rrrr"))
+  expect not finds_no_win_if_stuck(dash([1, 2, 3, 4], "rrrr"))
 }
 
-test "a script that's won in 625 ways may depend on timing, but not in 3,125" {
-  expect depends_on_timing(dash([1], "rrrr...."))
-  expect not depends_on_timing(dash([1], "rrrr....."))
+test "a script that's won in 625 ways has few wins, but not one that's won in 3,125" {
+  expect finds_few_wins(dash([1], each("rrrr", "rrrr....")))
+  expect not finds_few_wins(dash([1], "rrrr....."))
 }
 
 fn standing_still(length: Size) -> Script {

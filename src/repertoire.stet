@@ -2,17 +2,19 @@
 import ./command { Positive }
 import ./improv
 import ./play { Act, Scene }
-import ./script { needs_timing }
+import ./script { has_few_wins, needs_changing_lamps }
 
 pub spec fn is_improvised(number: Int, act: Act) -> Bool { number > act.scenes().size }
 
 claim Act.first.scenes().size == 8 and Act.second.scenes().size == 6
 
 pub fn scene_numbered(number: Positive, act: Act) -> Scene {
-  // Act 2 depends on timing from its third scene on. This claim is for the improvised scenes, and
-  // `play.is_second_act_timed` is for the written ones, which the build checks.
+  // Act 2's rule starts at its third scene. A claim in play.stet covers the written ones, since the
+  // prover can't carry here what the build works out about a constant.
   claim if act is :second and is_improvised(number, act) {
-    needs_timing(result.script) and 2 <= result.script.staging.lamps.size <= 3
+    needs_changing_lamps(result.script)
+      and has_few_wins(result.script)
+      and 2 <= result.script.staging.lamps.size <= 3
   }
 
   if number <= act.scenes().size { return act.scenes()[number - 1] }

@@ -1,7 +1,7 @@
 // Fits a script to another delay.
 import ./script {
   Call, Cue, Script, has_room_for_lamps, has_stuck_lamps, is_lost_if_stuck, lamps_fit, max_cues,
-  max_lamps, max_length, meets, needs_its_lamps,
+  max_lamps, max_length, meets, needs_changing_lamps,
 }
 import ./stage { Move, Role, Spot }
 import ./staging { Lamp, Staging, is_lamplit, stands }
@@ -64,18 +64,18 @@ spec fn is_moved(before: Cue, after: Cue, shift: Int) -> Bool {
 }
 
 // Whether there's a cue for the curtain to fall on, and none would move where no script reaches.
-pub fn has_room(own: Script, delay: Size) -> Bool {
+pub fn takes_delay(own: Script, delay: Size) -> Bool {
   not own.cues.is_empty()
     and own.cues.all(cue => 1 <= moved_beat(cue, delay - own.staging.delay) <= max_length)
 }
 
-// A script that has room for the shortest delay and the longest has room for those between.
+// A script that takes the shortest delay and the longest takes those between.
 pub fn takes_every_delay(own: Script) -> Bool {
-  has_room(own, shortest_delay) and has_room(own, longest_delay)
+  takes_delay(own, shortest_delay) and takes_delay(own, longest_delay)
 }
 
 pub fn with_delay(own: Script, delay: Size) -> Script {
-  require has_room(own, delay)
+  require takes_delay(own, delay)
 
   claim result.staging.delay == delay
   claim if delay == own.staging.delay {
@@ -84,7 +84,7 @@ pub fn with_delay(own: Script, delay: Size) -> Script {
     is_retimed(own, result) and is_same_puzzle(own, result)
   }
 
-  claim if needs_its_lamps(own) { needs_its_lamps(result) }
+  claim if needs_changing_lamps(own) { needs_changing_lamps(result) }
 
   if delay == own.staging.delay { return own }
   script = retimed(own, delay)
@@ -97,7 +97,7 @@ pub fn with_delay(own: Script, delay: Size) -> Script {
 // The shadow's cues and the lamps move with the delay, and the curtain falls on the last cue. The
 // performance gets a pause for each added beat.
 fn retimed(own: Script, delay: Size) -> Script {
-  require has_room(own, delay)
+  require takes_delay(own, delay)
 
   claim never panics
   claim result.staging.delay == delay and is_retimed(own, result)

@@ -29,9 +29,9 @@ test "the curtain comes earlier if the last cue does" {
 
 test "a cue can't move before beat 1, or past the longest script" {
   expect with_delay(solo("rr", 3), 2) == solo("r", 2)
-  expect not has_room(solo("rr", 3), 1)
+  expect not takes_delay(solo("rr", 3), 1)
   expect with_delay(solo("r".repeat(26), 1), 2) == solo("{"r".repeat(26)}.", 2)
-  expect not has_room(solo("r".repeat(26), 1), 3)
+  expect not takes_delay(solo("r".repeat(26), 1), 3)
 }
 
 // How many moves a performer has tried when a cue falls.

@@ -80,6 +80,12 @@ pub spec fn is_lost_if_stuck(script: Script, are_lit: Bool) -> Bool {
   }
 }
 
+// Act 2 asks this of its scenes from the third on, with any delay.
+pub spec fn needs_changing_lamps(script: Script) -> Bool {
+  is_lost_if_stuck(script, false) and is_lost_if_stuck(script, true)
+}
+
+// It asks this of the same scenes, but only with their own delay.
 pub spec fn has_few_wins(script: Script) -> Bool {
   every winners: List<List<Move>> {
     if are_different_wins(script, winners) { winners.size <= 1000 }
@@ -90,16 +96,6 @@ pub spec fn are_different_wins(script: Script, winners: [List<Move>]) -> Bool {
   every index, moves in winners {
     wins(script, moves) and every other in 0..index { winners[other] != moves }
   }
-}
-
-// What act 2 asks of its scenes from the third on, with any delay.
-pub spec fn needs_its_lamps(script: Script) -> Bool {
-  is_lost_if_stuck(script, false) and is_lost_if_stuck(script, true)
-}
-
-// What it asks of them with their own delay.
-pub spec fn needs_timing(script: Script) -> Bool {
-  needs_its_lamps(script) and has_few_wins(script)
 }
 
 // Whether the lamps would be in order, in a script made from this performance.
