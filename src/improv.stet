@@ -1,7 +1,11 @@
-// Makes up a scene from its number: many casts wander over random stages, and the script is taken
-// from the performance that makes the best puzzle.
+// Makes up a scene from its act and its number: many casts wander over random stages, and the
+// script is taken from the performance that makes the best puzzle. Act 2's stages also have lamps.
+//
+// Players come back to a scene by its number, so it must never change. All that keeps it the same
+// is that the same random numbers are drawn in the same order. Adding, dropping or moving a draw
+// anywhere in this file changes the scenes, even where the order seems not to matter.
 import random { Rng }
-import ./play { Scene }
+import ./play { Act, Scene }
 import ./prompter
 import ./retiming { Delay, takes_every_delay }
 import ./script { Call, Script, has_few_wins, lamps_fit, needs_changing_lamps }
@@ -10,12 +14,15 @@ import ./staging { Lamp, Staging }
 
 const height = 5
 const width = 7
-const auditions = 60
-const callbacks = 4
 
-// The longest delay that an improvised scene may have as its own, in act 1 and in act 2.
-const max_own_delay = 5
-const max_lamplit_own_delay = 4
+// How an act's scenes are made. Each act draws from its own stream of random numbers, so that
+// scenes with one number aren't alike. Any two streams would have done, but now they can't change.
+data Recipe { stream: Int, max_own_delay: Delay, casts: Size }
+
+table recipe_for(act: Act) -> Recipe {
+  :first  => Recipe { stream: 0, max_own_delay: 5, casts: 60 }
+  :second => Recipe { stream: 2, max_own_delay: 4, casts: 4 }
+}
 
 const direction = "Improvised. Another cast has just met every one of these cues, so you can too."
 
@@ -29,32 +36,27 @@ const troubles: List<Text> = [
   "Second Thoughts", "Long Goodbye", "Alibi", "Revenge", "Last Waltz", "Cold Feet", "Double",
 ]
 
-pub fn scene(number: Int) -> Scene {
-  var rng = random.new(number)
+pub fn scene(number: Int, act: Act) -> Scene {
+  claim if act is :second {
+    needs_changing_lamps(result.script)
+      and has_few_wins(result.script)
+      and 2 <= result.script.staging.lamps.size <= 3
+  }
+
+  recipe = recipe_for(act)
+  var rng = random.stream(number, recipe.stream)
   title = random_title(edit rng)
-  delay = rng.between(2, max_own_delay)
-  scripts = List.filled_by(auditions, _ => audition(edit rng, delay))
+  delay = rng.between(2, recipe.max_own_delay)
+  scripts = List.filled_by(recipe.casts, _ => match act {
+    :first => audition(edit rng, delay)
+    :second => lamplit_audition(edit rng, delay)
+  })
+
   prove every script in scripts { takes_every_delay(script) }
   Scene {
     title,
     direction,
     script: scripts.max_by(script => merit(script)) else panic("nobody auditioned"),
-  }
-}
-
-// A scene with lamps, for act 2.
-pub fn lamplit_scene(number: Int) -> Scene {
-  claim needs_changing_lamps(result.script) and has_few_wins(result.script)
-  claim 2 <= result.script.staging.lamps.size <= 3
-
-  var rng = random.stream(number, 2)
-  title = random_title(edit rng)
-  delay = rng.between(2, max_lamplit_own_delay)
-  scripts = List.filled_by(callbacks, _ => callback(edit rng, delay))
-  Scene {
-    title,
-    direction,
-    script: scripts.max_by(script => merit(script)) else panic("nobody was called back"),
   }
 }
 
@@ -74,24 +76,22 @@ fn merit(script: Script) -> (Size, Int) {
 fn audition(edit rng: Rng, delay: Delay) -> Script {
   claim takes_every_delay(result)
 
-  length = delay + rng.between(7, 9)
-  calls = random_calls(edit rng, delay, length)
-  Script.from_performance(
-    Staging { stage: random_stage(edit rng), delay },
-    wander(edit rng, length),
-    calls,
-  )
+  (length, calls) = random_outline(edit rng, delay)
+  stage = random_stage(edit rng)
+  performance = wander(edit rng, length)
+  Script.from_performance(Staging { stage, delay }, performance, calls)
 }
 
 // Auditions casts under lamps until one's script is good enough. It never settles for less.
-fn callback(edit rng: Rng, delay: Delay) -> Script {
+fn lamplit_audition(edit rng: Rng, delay: Delay) -> Script {
   claim needs_changing_lamps(result) and has_few_wins(result)
   claim 2 <= result.staging.lamps.size <= 3
   claim takes_every_delay(result)
 
   loop {
-    length = delay + rng.between(7, 9)
-    calls = random_calls(edit rng, delay, length)
+    (length, calls) = random_outline(edit rng, delay)
+
+    // `audition` draws these two the other way around. Making them agree would change every scene.
     performance = wander(edit rng, length)
     var staging = Staging { stage: random_stage(edit rng), delay }
     for _ in 0..rng.between(2, 3) {
@@ -122,7 +122,9 @@ fn random_lamp(edit rng: Rng, staging: Staging, performance: [Move]) -> Lamp {
   }
 }
 
-fn random_calls(edit rng: Rng, delay: Size, length: Size) -> List<Call> {
+// Returns how many beats a scene lasts, and who is watched on which of them.
+fn random_outline(edit rng: Rng, delay: Delay) -> (Size, List<Call>) {
+  length = delay + rng.between(7, 9)
   calls = [
     Call { role: :actor, beat: rng.between(3, 5) },
     Call { role: :shadow, beat: delay + rng.between(3, 5) },
@@ -130,7 +132,7 @@ fn random_calls(edit rng: Rng, delay: Size, length: Size) -> List<Call> {
     Call { role: :actor, beat: length },
   ]
 
-  calls.sorted_by(call => call.beat)
+  (length, calls.sorted_by(call => call.beat))
 }
 
 // Whether these rows make a whole stage, with bare floor at this spot.

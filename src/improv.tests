@@ -3,7 +3,7 @@ import ./model { wins_by_lighting }
 import ./rehearsal { Rehearsal }
 
 test "an improvised scene is won by its performance" (number: Int) {
-  script = scene(number).script
+  script = scene(number, :first).script
   var rehearsal = Rehearsal(script)
   for move in script.performance { expect rehearsal.play(move) }
   expect rehearsal.status() == :won
@@ -11,7 +11,7 @@ test "an improvised scene is won by its performance" (number: Int) {
 
 // Players come back to a scene by its number, so these were recorded from the first version.
 test "a number always gives the same scene" {
-  expect scene(9).title == "The Duchess's Long Goodbye"
+  expect scene(9, :first).title == "The Duchess's Long Goodbye"
   plan = """
     :......
     ....:#.
@@ -19,17 +19,18 @@ test "a number always gives the same scene" {
     .....:.
     @:.#...
     """
-  expect scene(9).script == Script.from_performance(staging_of(plan, 2), moves_of("rrddluuldrr"), [
-    Call { role: :actor, beat: 3 },
-    Call { role: :shadow, beat: 6 },
-    Call { role: :shadow, beat: 11 },
-    Call { role: :actor, beat: 11 },
-  ])
-  expect scene(9).script != scene(10).script
+  expect scene(9, :first).script
+    == Script.from_performance(staging_of(plan, 2), moves_of("rrddluuldrr"), [
+      Call { role: :actor, beat: 3 },
+      Call { role: :shadow, beat: 6 },
+      Call { role: :shadow, beat: 11 },
+      Call { role: :actor, beat: 11 },
+    ])
+  expect scene(9, :first).script != scene(10, :first).script
 }
 
 fn title_and_answer(number: Int) -> (Text, Text) {
-  made = scene(number)
+  made = scene(number, :first)
   (made.title, letters_of(made.script.performance))
 }
 
@@ -43,24 +44,25 @@ test title_and_answer {
 }
 
 test "watching only one performer seldom wins" {
-  expect prompter.tangle(scene(each(9..29)).script) >= 20
+  expect prompter.tangle(scene(each(9..29), :first).script) >= 20
 }
 
 test "a lamplit scene has two or three lamps, and is won by its performance" (number: Int) {
   set_time_limit(120s)
-  script = lamplit_scene(number).script
+  script = scene(number, :second).script
   expect script.staging.lamps.size is 2 | 3
   expect rehearsed(script, letters_of(script.performance)).status() == :won
 }
 
 test "the plain model agrees that a lamplit scene needs its lamps to change, and has few wins" {
   set_time_limit(120s)
-  (dark, lit, scripted) = wins_by_lighting(lamplit_scene(each(7, 8, 9, 10, Int.max_value())).script)
+  (dark, lit, scripted) =
+    wins_by_lighting(scene(each(7, 8, 9, 10, Int.max_value()), :second).script)
   expect dark == 0 and lit == 0 and 1 <= scripted <= 1000
 }
 
 fn lamplit_title_and_answer(number: Int) -> (Text, Text) {
-  made = lamplit_scene(number)
+  made = scene(number, :second)
   (made.title, letters_of(made.script.performance))
 }
 

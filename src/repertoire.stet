@@ -17,9 +17,6 @@ pub fn scene_numbered(number: Positive, act: Act) -> Scene {
       and 2 <= result.script.staging.lamps.size <= 3
   }
 
-  if number <= act.scenes().size { return act.scenes()[number - 1] }
-  match act {
-    :first => improv.scene(number)
-    :second => improv.lamplit_scene(number)
-  }
+  written = act.scenes()
+  if number <= written.size { written[number - 1] } else { improv.scene(number, act) }
 }
