@@ -120,8 +120,11 @@ pub fn Script.from_performance(
   take performance: List<Move>,
   calls: [Call],
 ) -> Script {
+  // This is here twice on purpose. `proved require` makes each caller prove it, but never runs. The
+  // plain one does run, so a script that's too big is refused even in a build that has no proofs.
   proved require performance.size <= max_length and calls.size <= max_cues
   require performance.size <= max_length and calls.size <= max_cues
+
   require calls.all(call => 1 <= call.beat <= performance.size)
   require lamps_fit(staging, performance, calls)
 
