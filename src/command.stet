@@ -3,6 +3,8 @@ import ./play { Act }
 import ./retiming { Delay }
 import ./stage { Move }
 
+part proofs/command
+
 pub type Positive = Int where it >= 1
 
 pub type Command =
@@ -43,28 +45,19 @@ pub fn parse(line: Str) -> Command {
   }
 
   lowered = line.lower_ascii()
+  if read_commas_as_spaces(lowered) is some(order) { return order }
 
-  // A comma is a space only among moves, or by itself. Anywhere else it's part of its word.
-  if lowered.has(',') {
-    spaced = lowered.replace(",", " ")
-    words = spaced.words().list()
-    if words.is_empty() { return :look }
-    if moves_in(words) is some(moves) { return :moves(moves) }
-  }
-
-  proof some_word_has(lowered, ',')
+  // Any comma is now part of its word, which no command can be read from.
+  proof a_comma_spoils_a_command(lowered)
   command_in(lowered.words().list())
 }
 
-// Splitting a line into words loses only its spaces.
-proof fn some_word_has(line: [u8], sign: u8) {
-  require not sign.is_space()
-  decreases line.size
-
-  claim if line.has(sign) { line.word_list().any(word => word.has(sign)) }
-
-  start = line.word_start(0)
-  if start < line.size { some_word_has(line[line.word_end(start + 1)..], sign) }
+// A comma is a space only among moves, or by itself. Returns none for any other line.
+fn read_commas_as_spaces(line: Str) -> Command? {
+  if not line.has(',') { return none }
+  spaced = line.replace(",", " ")
+  words = spaced.words().list()
+  if words.is_empty() { :look } else { :moves(try moves_in(words)) }
 }
 
 fn command_in(words: [Str]) -> Command {
@@ -95,8 +88,6 @@ fn command_in(words: [Str]) -> Command {
   }
 
   claim if succeeds and result is :moves(moves) { moves_in(words) == moves }
-
-  claim if words.any(word => word.has(',')) { fails }
 
   // Nobody loses their moves without asking to, by name.
   claim if succeeds and result is :rewind(_) { words is ["rewind" | "z"] | ["rewind" | "z", _] }
@@ -135,6 +126,7 @@ fn positive(word: Str) -> Positive? {
     result is none
   }
 
+  // This is a step of the argument about commas, in proofs/command.
   claim if word.has(',') { result is none }
 
   Positive.of(try word.to_int())
@@ -154,11 +146,13 @@ fn moves_in_word(word: Str) -> List<Move>? {
   spec is_name = word is "up" | "down" | "left" | "right" | "pause"
   spec is_letters = typed.all(letter => letter is '.' | 'u' | 'd' | 'l' | 'r')
   claim (result is not none) == (is_name or is_letters)
-  claim if word.has(',') { result is none }
   claim if is_name { result is some([move]) and move.name == word }
   claim if is_letters {
     result is some(found) and found.map(move => move.letter) == typed
   }
+
+  // This is a step of the argument about commas, in proofs/command.
+  claim if word.has(',') { result is none }
 
   if Move.from_name(word) is some(move) { [move].list() } else { Move.from_letters(word) }
 }
