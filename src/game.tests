@@ -87,6 +87,10 @@ test "nothing follows the highest number" {
 
 fn last_word(reply: Str) -> Text { reply.words().last() else panic("the reply is empty") }
 
+fn Game.ask_for_answer(edit self) -> Text { last_word(@reply("answer")) }
+
+fn Game.type_answer(edit self) -> Text { @reply(@ask_for_answer()) }
+
 // A hint ends with a full stop, whereas a dot at the end of an answer is a pause.
 fn hinted(hint: Str) -> Text { last_word(hint.trim_suffix(".")) }
 
@@ -119,38 +123,23 @@ test hint_after {
   8, "rrruddlllluld....." => "it went wrong on beat 13, so rewind 6."
 }
 
-test "typing the answer wins any scene" {
-  var game = Game(each(1..=10), each(Act.all))
-  answer = last_word(game.reply("answer"))
-  expect game.reply(answer).contains("Curtain!")
-}
+test "typing the answer wins any scene, at once or after other lines and a restart" {
+  var game = Game(each(1..=12), each(Act.all))
+  if each(false, true) {
+    for line in ["help", "scenes", "look", "x", "dldldldldl", "hint", "restart"] {
+      _ = game.reply(line)
+    }
+  }
 
-test "winning the last written scene ends the play" {
-  var game = Game(8)
-  expect not game.reply("rrrud").contains("end of the play")
-  expect game.reply("dllllullurrrl").contains("end of the play")
-}
-
-test "winning the sixth scene of act 2 ends that act" {
-  var game = Game(6, :second)
-  expect not game.reply("rrdudldr").contains("end of the second act")
-  expect game.reply("rurullll").contains("end of the second act")
+  expect game.type_answer().contains("Curtain!")
 }
 
 test "only an act's last written scene has its closing words" {
   act = each(Act.all)
   var game = Game(each(1..=9), act)
-  reply = game.reply(last_word(game.reply("answer")))
+  reply = game.type_answer()
   for other in Act.all {
     expect reply.contains(other.epilogue()) == (other == act and game.number == act.scenes().size)
-  }
-}
-
-test "every line fits in 80 columns" {
-  var game = Game(each(1..=12), each(Act.all))
-  answer = last_word(game.reply("answer"))
-  for line in ["help", "scenes", "look", "x", "dldldldldl", "hint", "restart", answer[..]] {
-    expect game.reply(line).lines().all(each => each.size <= 80)
   }
 }
 
@@ -166,7 +155,7 @@ test "any scene fits in 80 columns, with any delay" (
       _ = game.reply(line)
     }
 
-    expect game.reply(last_word(game.reply("answer"))).contains("Curtain!")
+    expect game.type_answer().contains("Curtain!")
   }
 }
 
@@ -191,8 +180,7 @@ test "whatever is typed, the scene can still be won from the top" (session: Sess
   }
 
   _ = game.reply("restart")
-  answer = last_word(game.reply("answer"))
-  expect game.reply(answer).contains("Curtain!")
+  expect game.type_answer().contains("Curtain!")
 }
 
 type Written = Int where 1 <= it <= 8
@@ -313,22 +301,29 @@ test "after any delays, the scene's own gives just the scene that it began as" (
   expect game == fresh
 }
 
-test "a refused delay gets one line, and keeps the moves and the delay that was chosen" {
-  var game = Game(4, :second)
+test "a mistyped delay gets one line, and keeps the moves and the delay that was chosen" {
+  var game = Game(1, each(Act.all))
   _ = game.reply(each("look", "delay 3"))
-  _ = game.reply("r.r")
+  _ = game.reply("rr")
   before = copy game
   expect game.reply("delay 7") == "Say how late, from 1 to 6, as in: delay 3"
   expect game == before
 }
 
-test "an act's closing words need the scene's own delay" {
-  (number, act, own_delay) = each((8, Act.first, 5), (6, Act.second, 4))
+test "closing words come only with the line that wins, and only with the scene's own delay" {
+  (number, act, own_delay, words) =
+    each((8, Act.first, 5, "end of the play"), (6, Act.second, 4, "end of the second act"))
+  first_line_size = each(0, 5, 8)
   var game = Game(number, act)
   for delay in 1..=6 {
     _ = game.reply("delay {delay}")
-    reply = game.reply(last_word(game.reply("answer")))
-    expect reply.contains("Curtain!") and reply.contains(act.epilogue()) == (delay == own_delay)
+    answer = game.ask_for_answer()
+    expect not game.reply(answer[..first_line_size]).contains(words)
+
+    reply = game.reply(answer[first_line_size..])
+    expect reply.contains("Curtain!")
+    expect reply.contains(words) == (delay == own_delay)
+    expect reply.contains(act.epilogue()) == (delay == own_delay)
   }
 }
 
