@@ -8,6 +8,19 @@ fn Game.reply(edit self, line: Str) -> Text {
   lines.join("\n")
 }
 
+fn last_word(reply: Str) -> Text { reply.words().last() else panic("the reply is empty") }
+
+fn Game.ask_for_answer(edit self) -> Text { last_word(@reply("answer")) }
+
+fn Game.type_answer(edit self) -> Text { @reply(@ask_for_answer()) }
+
+// A hint ends with a full stop, whereas a dot at the end of an answer is a pause.
+fn hinted(hint: Str) -> Text { last_word(hint.trim_suffix(".")) }
+
+type Written = Int where 1 <= it <= 8
+
+// Moves and rewinds
+
 test "the first scene can be missed, rewound and won" {
   var game = Game(1)
   expect game.reply("rrulll").ends_with("""
@@ -35,155 +48,6 @@ test "a rewind stops at the top of the scene" {
   expect game == Game(1)
 }
 
-test "mistakes and questions cost no beats" {
-  var game = Game(1, each(Act.all))
-  _ = game.reply("r")
-  before = copy game
-  _ = game.reply(
-    each("rrx", "rewind 0", "scene", "act", "act 3", "help", "scenes", "hint", "answer", "look", "")
-  )
-  expect game == before
-}
-
-test "a scene can be chosen by its number" {
-  var game = Game(1)
-  expect game.reply("scenes").contains("6  The Banquet")
-  expect game.reply("scene 6").starts_with("\n== Scene 6: The Banquet ==")
-  expect game.reply("scene 9").contains("Improvised.")
-}
-
-test "choosing an act goes to the top of its first scene, even from within it" {
-  var game = Game(each(1, 2), each(Act.all))
-  _ = game.reply("r")
-  (line, act) = each(("act 1", Act.first), ("act 2", Act.second))
-  _ = game.reply(line)
-  expect game == Game(1, act)
-}
-
-test "scene, next and scenes keep to the act" {
-  var game = Game(1, :second)
-  expect game.reply("scenes").starts_with("  1  Wait for the Blackout\n")
-  expect game.reply("next").starts_with("\n== Act 2, Scene 2: Caught in the Spotlight ==")
-  expect game.reply("scene 7").starts_with("\n== Act 2, Scene 7: The Widow's Long Goodbye ==")
-}
-
-test "the player is told how to reach the other act" {
-  var game = Game(8)
-  expect game.reply(each("help", "scenes", "rrruddllllullurrrl")).contains("act 2")
-  _ = game.reply("act 2")
-  expect game.reply("scenes").contains("act 1")
-}
-
-test "a high number opens its own scene" {
-  var game = Game(1)
-  expect game.reply("scene 4294967305").contains("4294967305: The Burglar's Second Thoughts ==")
-  expect game.reply("answer").ends_with("played: drrddddllllu")
-}
-
-test "nothing follows the highest number" {
-  var game = Game(Int.max_value(), each(Act.all))
-  expect game.reply("next") == "That was the very last scene."
-}
-
-fn last_word(reply: Str) -> Text { reply.words().last() else panic("the reply is empty") }
-
-fn Game.ask_for_answer(edit self) -> Text { last_word(@reply("answer")) }
-
-fn Game.type_answer(edit self) -> Text { @reply(@ask_for_answer()) }
-
-// A hint ends with a full stop, whereas a dot at the end of an answer is a pause.
-fn hinted(hint: Str) -> Text { last_word(hint.trim_suffix(".")) }
-
-test "doing as the prompter says wins any scene, even after a bad start" {
-  var game = Game(each(1..=10), each(Act.all))
-  _ = game.reply("dldldldldl")
-  for _ in 0..=game.rehearsal.script.length() {
-    hint = game.reply("hint")
-    if hint.contains("rewind") { _ = game.reply("rewind {hinted(hint)}") }
-    if hint.contains("Try") { _ = game.reply(hinted(hint)) }
-  }
-
-  expect game.reply("hint").starts_with("Curtain!")
-}
-
-fn hint_after(number: Positive, letters: Str) -> Text {
-  var game = Game(number)
-  _ = game.reply(letters)
-  game.reply("hint").trim_prefix("The prompter whispers: ")
-}
-
-test hint_after {
-  1, ""                   => "this can still be won. Try right."
-  1, "rrr"                => "this can still be won. Try up."
-  1, "."                  => "it went wrong on beat 1, so rewind 1."
-  1, "lrr"                => "it went wrong on beat 1, so rewind 3."
-  1, "rrrlul"             => "it went wrong on beat 4, so rewind 3."
-  8, "rrruddllllullurrr"  => "this can still be won. Try left."
-  8, "rrruddllllullurrr." => "it went wrong on beat 18, so rewind 1."
-  8, "rrruddlllluld....." => "it went wrong on beat 13, so rewind 6."
-}
-
-test "typing the answer wins any scene, at once or after other lines and a restart" {
-  var game = Game(each(1..=12), each(Act.all))
-  if each(false, true) {
-    for line in ["help", "scenes", "look", "x", "dldldldldl", "hint", "restart"] {
-      _ = game.reply(line)
-    }
-  }
-
-  expect game.type_answer().contains("Curtain!")
-}
-
-test "only an act's last written scene has its closing words" {
-  act = each(Act.all)
-  var game = Game(each(1..=9), act)
-  reply = game.type_answer()
-  for other in Act.all {
-    expect reply.contains(other.epilogue()) == (other == act and game.number == act.scenes().size)
-  }
-}
-
-test "any scene fits in 80 columns, with any delay" (
-  act: Act,
-  number: Positive,
-  moves: List<Move>,
-) {
-  set_time_limit(120s)
-  var game = Game(number, act)
-  for delay in 1..=6 {
-    for line in ["delay {delay}", "rrrrrr", "restart", letters_of(moves), "hint", "restart"] {
-      _ = game.reply(line)
-    }
-
-    expect game.type_answer().contains("Curtain!")
-  }
-}
-
-type Typed = step(Move) | back(Positive) | word(Word) | act(Act) | delay(Delay) | noise(Text)
-type Word = restart | hint | answer | look | next
-
-// Each `next` may improvise a scene, and hundreds of those would run out of time.
-type Session = List<Typed> where it.size <= 40
-
-test "whatever is typed, the scene can still be won from the top" (session: Session) {
-  set_time_limit(120s)
-  var game = Game(1)
-  for typed in session {
-    _ = game.respond(match typed {
-      :step(move) => "{move.name}"
-      :back(beats) => "rewind {beats}"
-      :word(word) => "{word.name}"
-      :act(act) => "act {Int(act) + 1}"
-      :delay(delay) => "delay {delay}"
-      :noise(text) => text
-    })
-  }
-
-  _ = game.reply("restart")
-  expect game.type_answer().contains("Curtain!")
-}
-
-type Written = Int where 1 <= it <= 8
 type Few = Int where 1 <= it <= 9
 
 // Random moves soon miss a cue, so a turn may also follow the answer, to reach the late beats.
@@ -256,10 +120,119 @@ fn Game.expect_rewind(edit self, count: Int) {
   }
 }
 
-test "help lists the delay command" {
+// Scenes and acts
+
+test "a scene can be chosen by its number" {
   var game = Game(1)
-  expect game.reply("help").contains("\n  delay N ")
+  expect game.reply("scenes").contains("6  The Banquet")
+  expect game.reply("scene 6").starts_with("\n== Scene 6: The Banquet ==")
+  expect game.reply("scene 9").contains("Improvised.")
 }
+
+test "a high number opens its own scene" {
+  var game = Game(1)
+  expect game.reply("scene 4294967305").contains("4294967305: The Burglar's Second Thoughts ==")
+  expect game.reply("answer").ends_with("played: drrddddllllu")
+}
+
+test "nothing follows the highest number" {
+  var game = Game(Int.max_value(), each(Act.all))
+  expect game.reply("next") == "That was the very last scene."
+}
+
+test "scene, next and scenes keep to the act" {
+  var game = Game(1, :second)
+  expect game.reply("scenes").starts_with("  1  Wait for the Blackout\n")
+  expect game.reply("next").starts_with("\n== Act 2, Scene 2: Caught in the Spotlight ==")
+  expect game.reply("scene 7").starts_with("\n== Act 2, Scene 7: The Widow's Long Goodbye ==")
+}
+
+test "choosing an act goes to the top of its first scene, even from within it" {
+  var game = Game(each(1, 2), each(Act.all))
+  _ = game.reply("r")
+  (line, act) = each(("act 1", Act.first), ("act 2", Act.second))
+  _ = game.reply(line)
+  expect game == Game(1, act)
+}
+
+test "the player is told how to reach the other act" {
+  var game = Game(8)
+  expect game.reply(each("help", "scenes", "rrruddllllullurrrl")).contains("act 2")
+  _ = game.reply("act 2")
+  expect game.reply("scenes").contains("act 1")
+}
+
+// Hints and answers
+
+fn hint_after(number: Positive, letters: Str) -> Text {
+  var game = Game(number)
+  _ = game.reply(letters)
+  game.reply("hint").trim_prefix("The prompter whispers: ")
+}
+
+test hint_after {
+  1, ""                   => "this can still be won. Try right."
+  1, "rrr"                => "this can still be won. Try up."
+  1, "."                  => "it went wrong on beat 1, so rewind 1."
+  1, "lrr"                => "it went wrong on beat 1, so rewind 3."
+  1, "rrrlul"             => "it went wrong on beat 4, so rewind 3."
+  8, "rrruddllllullurrr"  => "this can still be won. Try left."
+  8, "rrruddllllullurrr." => "it went wrong on beat 18, so rewind 1."
+  8, "rrruddlllluld....." => "it went wrong on beat 13, so rewind 6."
+}
+
+test "doing as the prompter says wins any scene, even after a bad start" {
+  var game = Game(each(1..=10), each(Act.all))
+  _ = game.reply("dldldldldl")
+  for _ in 0..=game.rehearsal.script.length() {
+    hint = game.reply("hint")
+    if hint.contains("rewind") { _ = game.reply("rewind {hinted(hint)}") }
+    if hint.contains("Try") { _ = game.reply(hinted(hint)) }
+  }
+
+  expect game.reply("hint").starts_with("Curtain!")
+}
+
+test "typing the answer wins any scene, at once or after other lines and a restart" {
+  var game = Game(each(1..=12), each(Act.all))
+  if each(false, true) {
+    for line in ["help", "scenes", "look", "x", "dldldldldl", "hint", "restart"] {
+      _ = game.reply(line)
+    }
+  }
+
+  expect game.type_answer().contains("Curtain!")
+}
+
+// Closing words
+
+test "only an act's last written scene has its closing words" {
+  act = each(Act.all)
+  var game = Game(each(1..=9), act)
+  reply = game.type_answer()
+  for other in Act.all {
+    expect reply.contains(other.epilogue()) == (other == act and game.number == act.scenes().size)
+  }
+}
+
+test "closing words come only with the line that wins, and only with the scene's own delay" {
+  (number, act, own_delay, words) =
+    each((8, Act.first, 5, "end of the play"), (6, Act.second, 4, "end of the second act"))
+  first_line_size = each(0, 5, 8)
+  var game = Game(number, act)
+  for delay in 1..=6 {
+    _ = game.reply("delay {delay}")
+    answer = game.ask_for_answer()
+    expect not game.reply(answer[..first_line_size]).contains(words)
+
+    reply = game.reply(answer[first_line_size..])
+    expect reply.contains("Curtain!")
+    expect reply.contains(words) == (delay == own_delay)
+    expect reply.contains(act.epilogue()) == (delay == own_delay)
+  }
+}
+
+// Delays
 
 test "a delay goes to the top of the scene, even if it's the current one, and shows it as look does" {
   var game = Game(1, each(Act.all))
@@ -268,6 +241,15 @@ test "a delay goes to the top of the scene, even if it's the current one, and sh
   _ = game.reply("r")
   expect game.reply(line) == shown and game.rehearsal.moves.is_empty()
   expect game.reply("look") == shown
+}
+
+test "a mistyped delay gets one line, and keeps the moves and the delay that was chosen" {
+  var game = Game(1, each(Act.all))
+  _ = game.reply(each("look", "delay 3"))
+  _ = game.reply("rr")
+  before = copy game
+  expect game.reply("delay 7") == "Say how late, from 1 to 6, as in: delay 3"
+  expect game == before
 }
 
 test "choosing a scene or an act goes back to the scene's own delay" {
@@ -301,32 +283,6 @@ test "after any delays, the scene's own gives just the scene that it began as" (
   expect game == fresh
 }
 
-test "a mistyped delay gets one line, and keeps the moves and the delay that was chosen" {
-  var game = Game(1, each(Act.all))
-  _ = game.reply(each("look", "delay 3"))
-  _ = game.reply("rr")
-  before = copy game
-  expect game.reply("delay 7") == "Say how late, from 1 to 6, as in: delay 3"
-  expect game == before
-}
-
-test "closing words come only with the line that wins, and only with the scene's own delay" {
-  (number, act, own_delay, words) =
-    each((8, Act.first, 5, "end of the play"), (6, Act.second, 4, "end of the second act"))
-  first_line_size = each(0, 5, 8)
-  var game = Game(number, act)
-  for delay in 1..=6 {
-    _ = game.reply("delay {delay}")
-    answer = game.ask_for_answer()
-    expect not game.reply(answer[..first_line_size]).contains(words)
-
-    reply = game.reply(answer[first_line_size..])
-    expect reply.contains("Curtain!")
-    expect reply.contains(words) == (delay == own_delay)
-    expect reply.contains(act.epilogue()) == (delay == own_delay)
-  }
-}
-
 test "the written scenes take every delay, and hints then win them" {
   act = each(Act.all)
   var game = Game(each(1..=act.scenes().size), act)
@@ -336,6 +292,22 @@ test "the written scenes take every delay, and hints then win them" {
   expect game.rehearsal.script.staging.lamps == lamps_with_delay(game.scene.script, delay)
   for _ in 0..game.rehearsal.script.length() { _ = game.reply(hinted(game.reply("hint"))) }
   expect game.rehearsal.status() == :won
+}
+
+test "any scene fits in 80 columns, with any delay" (
+  act: Act,
+  number: Positive,
+  moves: List<Move>,
+) {
+  set_time_limit(120s)
+  var game = Game(number, act)
+  for delay in 1..=6 {
+    for line in ["delay {delay}", "rrrrrr", "restart", letters_of(moves), "hint", "restart"] {
+      _ = game.reply(line)
+    }
+
+    expect game.type_answer().contains("Curtain!")
+  }
 }
 
 test "by the plain model, act 2 needs its lamps with any delay, and has few wins with its own" {
@@ -348,4 +320,45 @@ test "by the plain model, act 2 needs its lamps with any delay, and has few wins
   (dark, lit, scripted) = wins_by_lighting(game.rehearsal.script)
   expect dark == 0 and lit == 0 and scripted >= 1
   if delay == game.scene.script.staging.delay { expect scripted <= 1000 }
+}
+
+// Help, mistakes, and anything else that may be typed
+
+test "help lists the delay command" {
+  var game = Game(1)
+  expect game.reply("help").contains("\n  delay N ")
+}
+
+test "mistakes and questions cost no beats" {
+  var game = Game(1, each(Act.all))
+  _ = game.reply("r")
+  before = copy game
+  _ = game.reply(
+    each("rrx", "rewind 0", "scene", "act", "act 3", "help", "scenes", "hint", "answer", "look", "")
+  )
+  expect game == before
+}
+
+type Typed = step(Move) | back(Positive) | word(Word) | act(Act) | delay(Delay) | noise(Text)
+type Word = restart | hint | answer | look | next
+
+// Each `next` may improvise a scene, and hundreds of those would run out of time.
+type Session = List<Typed> where it.size <= 40
+
+test "whatever is typed, the scene can still be won from the top" (session: Session) {
+  set_time_limit(120s)
+  var game = Game(1)
+  for typed in session {
+    _ = game.respond(match typed {
+      :step(move) => "{move.name}"
+      :back(beats) => "rewind {beats}"
+      :word(word) => "{word.name}"
+      :act(act) => "act {Int(act) + 1}"
+      :delay(delay) => "delay {delay}"
+      :noise(text) => text
+    })
+  }
+
+  _ = game.reply("restart")
+  expect game.type_answer().contains("Curtain!")
 }
