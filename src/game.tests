@@ -1,5 +1,5 @@
 import ./helpers { letters_of }
-import ./model { cues_with_delay, lamps_with_delay, wins_by_lighting }
+import ./model { cues_with_delay, expect_needs_changing_lamps, lamps_with_delay }
 
 // Every reply that a test asks for is measured.
 fn Game.reply(edit self, line: Str) -> Text {
@@ -316,10 +316,10 @@ test "by the plain model, act 2 needs its lamps with any delay, and has few wins
   delay = each(1..=6)
   _ = game.reply("delay {delay}")
   expect game.rehearsal.script.staging.delay == delay
-
-  (dark, lit, scripted) = wins_by_lighting(game.rehearsal.script)
-  expect dark == 0 and lit == 0 and scripted >= 1
-  if delay == game.scene.script.staging.delay { expect scripted <= 1000 }
+  expect_needs_changing_lamps(
+    game.rehearsal.script,
+    with_few_wins: delay == game.scene.script.staging.delay,
+  )
 }
 
 // Help, mistakes, and anything else that may be typed

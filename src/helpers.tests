@@ -43,6 +43,14 @@ pub fn beats_of(switches: [Bool]) -> List<Int> {
   List.filled_by(switches.size, index => Int(index + 1)).filter(beat => switches[beat - 1])
 }
 
+// A crowded stage with two lamps, each of which has a switch for every beat.
+pub fn two_lamp_staging(delay: Size, first: [Bool], second: [Bool]) -> Staging {
+  staging_of("@#..\n..&.\n.:..", delay, [
+    lamp_of([(1, 1)], beats_of(first)),
+    lamp_of([(0, 2), (1, 3)], beats_of(second)),
+  ])
+}
+
 // Makes a script from generated parts, leaving out any cue whose mark would be under a lamp.
 pub fn script_around_lamps(staging: Staging, performance: [Move], calls: [Call]) -> Script {
   allowed = calls.filter(call => lamps_fit(staging, performance, [call]))
@@ -59,4 +67,8 @@ pub fn rehearsed(script: Script, letters: Str) -> Rehearsal {
   var rehearsal = Rehearsal(script)
   for move in moves_of(letters) { expect rehearsal.play(move) }
   rehearsal
+}
+
+pub fn expect_won_by_its_performance(script: Script) {
+  expect rehearsed(script, letters_of(script.performance)).status() == :won
 }

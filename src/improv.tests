@@ -1,12 +1,8 @@
-import ./helpers { letters_of, moves_of, rehearsed, staging_of }
-import ./model { wins_by_lighting }
-import ./rehearsal { Rehearsal }
+import ./helpers { expect_won_by_its_performance, letters_of, moves_of, staging_of }
+import ./model { expect_needs_changing_lamps }
 
 test "an improvised scene is won by its performance" (number: Int) {
-  script = scene(number, :first).script
-  var rehearsal = Rehearsal(script)
-  for move in script.performance { expect rehearsal.play(move) }
-  expect rehearsal.status() == :won
+  expect_won_by_its_performance(scene(number, :first).script)
 }
 
 // Players come back to a scene by its number, so these were recorded from the first version.
@@ -51,14 +47,13 @@ test "a lamplit scene has two or three lamps, and is won by its performance" (nu
   set_time_limit(120s)
   script = scene(number, :second).script
   expect script.staging.lamps.size is 2 | 3
-  expect rehearsed(script, letters_of(script.performance)).status() == :won
+  expect_won_by_its_performance(script)
 }
 
 test "the plain model agrees that a lamplit scene needs its lamps to change, and has few wins" {
   set_time_limit(120s)
-  (dark, lit, scripted) =
-    wins_by_lighting(scene(each(7, 8, 9, 10, Int.max_value()), :second).script)
-  expect dark == 0 and lit == 0 and 1 <= scripted <= 1000
+  script = scene(each(7, 8, 9, 10, Int.max_value()), :second).script
+  expect_needs_changing_lamps(script, with_few_wins: true)
 }
 
 fn lamplit_title_and_answer(number: Int) -> (Text, Text) {

@@ -116,6 +116,13 @@ pub fn wins_by_lighting(script: Script) -> (Int, Int, Int) {
   )
 }
 
+// Act 2's rule, from its third scene on. The limit on wins is only for a scene's own delay.
+pub fn expect_needs_changing_lamps(script: Script, with_few_wins: Bool) {
+  (dark, lit, scripted) = wins_by_lighting(script)
+  expect dark == 0 and lit == 0 and scripted >= 1
+  if with_few_wins { expect scripted <= 1000 }
+}
+
 // A script's cues with another delay, listed a beat at a time.
 pub fn cues_with_delay(own: Script, delay: Size) -> List<Cue> {
   var cues = List<Cue>()

@@ -1,13 +1,11 @@
-import ./helpers { each_written_script }
-import ./model { count_wins, wins_by_lighting }
+import ./helpers { each_written_script, expect_won_by_its_performance }
+import ./model { count_wins, expect_needs_changing_lamps }
 import ./prompter
 import ./rehearsal { Rehearsal }
 
 test "each scene is won by its performance, and ends on a cue" {
   script = each_written_script()
-  var rehearsal = Rehearsal(script)
-  for move in script.performance { expect rehearsal.play(move) }
-  expect rehearsal.status() == :won
+  expect_won_by_its_performance(script)
   expect script.cues.is_sorted_by(cue => cue.beat)
   expect script.cues.last()?.beat == script.length()
 }
@@ -24,9 +22,7 @@ expect second_act.size == 6
 test "from its third scene on, act 2 needs its lamps to change, and has few wins" {
   script = second_act[each(2..second_act.size)].script
   expect prompter.finds_no_win_if_stuck(script) and prompter.finds_few_wins(script)
-
-  (dark, lit, scripted) = wins_by_lighting(script)
-  expect dark == 0 and lit == 0 and 1 <= scripted <= 1000
+  expect_needs_changing_lamps(script, with_few_wins: true)
 }
 
 test "A Dramatic Pause can't be won without one" {

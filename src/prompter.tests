@@ -1,7 +1,8 @@
 import sim
 import tasks
 import ./helpers {
-  beats_of, corridor, crossing, lamp_of, moves_of, rehearsed, script_around_lamps, staging_of,
+  corridor, crossing, lamp_of, moves_of, rehearsed, script_around_lamps, staging_of,
+  two_lamp_staging,
 }
 import ./model { wins_by_lighting }
 import ./script { Call }
@@ -66,12 +67,8 @@ data Skit {
 }
 
 fn Skit.script(self) -> Script {
-  lamps: List<Lamp> = [
-    lamp_of([(1, 1)], beats_of(@switches[0])),
-    lamp_of([(0, 2), (1, 3)], beats_of(@switches[1])),
-  ]
   script_around_lamps(
-    staging_of("@#..\n..&.\n.:..", @delay, lamps),
+    two_lamp_staging(@delay, @switches[0], @switches[1]),
     @performance,
     @calls.map(((role, beat)) => Call { role, beat }),
   )

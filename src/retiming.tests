@@ -1,5 +1,5 @@
 import ./helpers {
-  beats_of, corridor, lamp_of, letters_of, moves_of, rehearsed, script_around_lamps, staging_of,
+  corridor, letters_of, moves_of, rehearsed, script_around_lamps, staging_of, two_lamp_staging,
 }
 import ./model { cues_met, cues_with_delay, lamps_with_delay, wins_by_lighting }
 import ./play { Act }
@@ -62,11 +62,7 @@ test "another delay has the plain model's lamps, and the same moves meet the sam
   moves: [Move; 12],
 ) {
   if delay == own_delay { return }
-  lamps: List<Lamp> = [
-    lamp_of([(1, 1)], beats_of(switches[0])),
-    lamp_of([(0, 2), (1, 3)], beats_of(switches[1])),
-  ]
-  staging = staging_of("@#..\n..&.\n.:..", own_delay, lamps)
+  staging = two_lamp_staging(own_delay, switches[0], switches[1])
   calls = watched.map(((role, made)) => Call { role, beat: made + staging.lag(role) })
 
   // The actor can't reach a lamp by beat 1, so there's always a cue for the curtain to fall on.
