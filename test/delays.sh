@@ -3,6 +3,8 @@
 set -eu
 
 scenes="$(seq 200) 9223372036854775807"
+delays="1 2 3 4 5 6"
+try_count=$(($(echo $scenes | wc -w) * $(echo $delays | wc -w)))
 
 for act in 1 2; do
   # Make a line for each try: the scene, the delay and the answer. Stop if a delay isn't taken.
@@ -11,7 +13,7 @@ for act in 1 2; do
     echo "act $act"
     for scene in $scenes; do
       printf 'scene %s\nscenes\n' "$scene"
-      printf 'delay %s\nanswer\n' 1 2 3 4 5 6
+      printf 'delay %s\nanswer\n' $delays
     done
   } | "$PROGRAM" > shown
   awk '
@@ -23,7 +25,7 @@ for act in 1 2; do
       print scene, delay, $NF
     }
   ' shown > tries
-  test "$(wc -l < tries)" -eq 1206
+  test "$(wc -l < tries)" -eq "$try_count"
 
   # All are won by their answers, and fit in 80 columns even with the longest waiting line.
   {
@@ -33,6 +35,6 @@ for act in 1 2; do
       { print "delay " $2; print "rrrrrr"; print "restart"; print $3 }
     ' tries
   } | "$PROGRAM" > out
-  test "$(grep -c '^Curtain!' out)" -eq 1206
+  test "$(grep -c '^Curtain!' out)" -eq "$try_count"
   test -z "$(awk 'length > 80' shown out)"
 done
