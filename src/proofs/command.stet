@@ -9,6 +9,8 @@ proof fn a_comma_spoils_a_command(line: Str) {
   claim if line.has(',') { command_in(line.words().list()) fails _ }
 
   some_word_has(line, ',')
+
+  // The prover can do without this step, but a reader can't.
   no_command_has_a_comma(line.words().list())
 }
 
