@@ -31,14 +31,17 @@ Playing:
 
 Typing:
 - Moves may also be words (`up`, `down`, `left`, `right`, `pause`), and any word may be in either case. A line with an unknown word plays no moves at all. An empty line shows the stage, and isn't a pause.
+- `z`, `h`, `n`, `?` and `q` are short for `rewind`, `hint`, `next`, `help` and `quit`.
 - A comma counts as a space among moves, or on an otherwise empty line. Anywhere else it's part of its word, so `delay 3,` gets that command's mistake, and `delay,3` and `quit,` get "That's not in the script".
 - The number after `rewind` or `scene` has to be from 1 to 9223372036854775807, and no scene follows that last one. The number after `act` or `delay` is one digit, so `act 02` and `delay +3` are mistakes, as is any other form of those two commands.
 
 Scenes and delays:
-- The game opens in act 1. `act N` and `delay N` go to the top of a scene even if N is already the act or the delay.
-- No scene is locked, hints cost nothing, and nothing is saved. Leaving a scene forgets its moves.
-- With another delay, cues on one beat keep their order, and marks are lettered afresh. One line, which says how to go back, replaces those under the title.
+- `act N` and `delay N` go to the top of a scene even if N is already the act or the delay.
+- Hints cost nothing. Leaving a scene forgets its moves.
+- With another delay, cues on one beat keep their order, marks are lettered afresh, and `answer` has a pause for each added beat. One line, which says how to go back, replaces those under the title.
 - Winning an act's last written scene with its own delay prints its closing words. Those of act 1, and each act's list of scenes, say how to reach the other act.
+- A stage is a rectangle, and a scene has at most 27 beats, 26 cues and 9 lamps. Cues are listed by beat, and each marked square has its own letter.
+- Act 1's improvised scenes make me mind both performers.
 - Act 2's written scenes grow harder, and at least one of the last four needs a pause. Its improvised scenes have two or three lamps, and no two of its first 200 scenes are the same.
 - Two performances count as different if any move differs, even a blocked step in place of a pause.
 
